@@ -1,0 +1,159 @@
+// The clients, sites and services that the freelancer lists in three CSV files.
+
+import unicode
+import ./money { Money }
+import ./problem { Problem }
+import ./sheet { Row, Sheet }
+
+// Clients and services refer to each other by their positions in the Inventory's lists.
+pub data Client { name: Text, email: Text }
+pub data Site { name: Text, client: Size, needs: List<Size> }
+
+pub type Kind = domain | hosting | license
+pub type Payer = me | client(Size)
+pub type Months = Int where it >= 1
+
+pub data Service {
+  name: Text,
+  kind: Kind,
+  provider: Text,
+  listed_as: Text,  // what the provider's export calls it
+  payer: Payer,
+  price: Money,  // for one term
+  term: Months,
+  needs: List<Size>,
+}
+
+pub type Inventory {
+  pub readonly clients: List<Client>,
+  pub readonly services: List<Service>,
+  pub readonly sites: List<Site>,
+}
+
+// The word that stands for the freelancer wherever a client could be named.
+pub const me = "me"
+
+pub fn parse(clients_csv: Str, services_csv: Str, sites_csv: Str) -> Inventory {
+  client_sheet = sheet.parse("clients.csv", clients_csv)
+  client_sheet.check_columns(["client", "email"], ["notes"])
+  service_sheet = sheet.parse("services.csv", services_csv)
+  service_sheet.check_columns(
+    ["service", "kind", "provider", "paid_by", "price", "months"],
+    ["listed_as", "needs", "notes"],
+  )
+  site_sheet = sheet.parse("sites.csv", sites_csv)
+  site_sheet.check_columns(["site", "client", "needs"], ["notes"])
+
+  names = Names {
+    clients: positions(client_sheet, "client"),
+    services: positions(service_sheet, "service"),
+  }
+
+  _ = positions(site_sheet, "site")
+
+  Inventory {
+    clients: client_sheet.rows.map(row => read_client(row)),
+    services: read_services(service_sheet, names),
+    sites: site_sheet.rows.map(row => read_site(row, names)),
+  }
+}
+
+// Where each client and service is, by the key of its name.
+type Names { clients: Map<Text, Size>, services: Map<Text, Size> }
+
+// Fails if two rows have the same name.
+fn positions(list: Sheet, column: Str) -> Map<Text, Size> {
+  var found = Map<Text, Size>()
+  for at, row in list.rows {
+    name = row.name(column)
+    key = unicode.name_key(name)
+    if found.has(key) { fail row.problem("{name} is listed twice") }
+    found[key] = at
+  }
+
+  found
+}
+
+fn read_client(row: Row) -> Client {
+  name = row.name("client")
+  if unicode.name_key(name) == me { fail row.problem("a client can't be called {me}") }
+  Client { name, email: row.name("email") }
+}
+
+fn read_site(row: Row, names: Names) -> Site {
+  Site {
+    name: row.name("site"),
+    client: names.client_in(row, "client"),
+    needs: names.needs_in(row),
+  }
+}
+
+fn read_services(list: Sheet, names: Names) -> List<Service> {
+  var services = List<Service>(), listings = Set<(Text, Text)>()
+  for row in list.rows {
+    service = read_service(row, names)
+
+    // Otherwise one line of an export would be evidence for two services.
+    if not listings.add((unicode.name_key(service.provider), unicode.name_key(service.listed_as))) {
+      fail row.problem("{service.provider} already has a service listed as {service.listed_as}")
+    }
+
+    services.push(service)
+  }
+
+  services
+}
+
+fn read_service(row: Row, names: Names) -> Service {
+  name = row.name("service")
+  if name.has(';') { fail row.problem("a service's name can't have a semicolon") }
+
+  kind = Kind.from_name(row.cell("kind").lower_ascii())
+    else fail row.problem("kind must be domain, hosting or license")
+  price = money.read(row.cell("price")) else fail row.problem("price must be like 12.50")
+  term = read_months(row.cell("months")) else fail row.problem("months must be 1 or more")
+  is_mine = unicode.name_key(row.cell("paid_by")) == me
+
+  Service {
+    name,
+    kind,
+    provider: row.name("provider"),
+    listed_as: if row.cell("listed_as").is_empty() { name } else { row.name("listed_as") },
+    payer: if is_mine { :me } else { :client(names.client_in(row, "paid_by")) },
+    price,
+    term,
+    needs: names.needs_in(row),
+  }
+}
+
+fn read_months(text: Str) -> Months? { Months.of(try text.to_int()) }
+
+fn Names.client_in(self, row: Row, column: Str) -> Size {
+  name = row.name(column)
+  @clients.get(unicode.name_key(name)) else fail row.problem("{name} isn't in clients.csv")
+}
+
+fn Names.needs_in(self, row: Row) -> List<Size> {
+  var needs = List<Size>()
+  for name in row.cell("needs").split(';') {
+    if name.is_blank() { continue }
+    service = @services.get(unicode.name_key(name))
+      else fail row.problem("{name.trim()} isn't in services.csv")
+    needs.push(service)
+  }
+
+  needs
+}
+
+pub fn Inventory.find_service(self, name: Str) -> Size {
+  key = unicode.name_key(name)
+  @services.find_where(service => unicode.name_key(service.name) == key)
+    else fail Problem { message: "{name} isn't in services.csv" }
+}
+
+pub fn Inventory.payer_name(self, payer: Payer) -> Str {
+  match payer {
+    :me => me
+    :client(client) => @clients[client].name
+  }
+}

@@ -1,0 +1,60 @@
+const clients = "client,email\nAnn,ann@a.example\nBob,bob@b.example\n"
+const heading = "service,kind,provider,paid_by,price,months,needs\n"
+const services = heading + "web,hosting,H,me,100,12,dns\ndns,domain,N,bob,9.50,12,\n"
+const sites = "site,client,needs\na.example,Ann,web; DNS\n"
+
+fn refusal(clients_csv: Str, services_csv: Str, sites_csv: Str) -> Text {
+  _ = parse(clients_csv, services_csv, sites_csv) catch e { return e.message }
+  "accepted"
+}
+
+fn service_refusal(row: Str) -> Text {
+  refusal(clients, "{services}{row}\n", sites).trim_prefix("services.csv: line 4: ")
+}
+
+test "names are matched whatever their case, and may be used before they're listed" {
+  inventory = parse(clients, services, sites)
+  expect inventory.services.map(service => service.payer) == [:me, :client(1)]
+  expect inventory.services[0].needs == [1]
+  expect inventory.services[1].price == 9.50
+  expect inventory.sites == [Site { name: "a.example", client: 0, needs: [0, 1] }]
+  expect inventory.find_service(" Web") == 0
+  expect inventory.find_service("mail") fails Problem { message: "mail isn't in services.csv" }
+}
+
+test "a spreadsheet's way of saving is accepted" {
+  saved = "\u{feff}Client;EMail;Notes\r\n Ann ;ann@a.example;\r\n;;\r\nBob;bob@b.example;slow\r\n"
+  expect parse(saved, services, sites).clients == parse(clients, services, sites).clients
+}
+
+test "a mistake in a service is refused with its line" {
+  expect service_refusal("WEB,hosting,X,me,1,1,") == "WEB is listed twice"
+  expect service_refusal("x,mail,H,me,1,1,") == "kind must be domain, hosting or license"
+  expect service_refusal("x,license,H,Cy,1,1,") == "Cy isn't in clients.csv"
+  expect service_refusal("x,license,H,,1,1,") == "paid_by is blank"
+  expect service_refusal("x,license,H,me,-1,1,") == "price must be like 12.50"
+  expect service_refusal("x,license,H,me,1,0,") == "months must be 1 or more"
+  expect service_refusal("x,license,H,me,1,1,web;mail") == "mail isn't in services.csv"
+  expect service_refusal("x;y,license,H,me,1,1,") == "a service's name can't have a semicolon"
+}
+
+test "two services can't share a line of a provider's export" {
+  twice = "service,kind,provider,listed_as,paid_by,price,months\n"
+    + "web,hosting,H,a.example,me,1,1\ndns,domain,h,A.example,me,1,1\n"
+  expect refusal(clients, twice, sites)
+    == "services.csv: line 3: h already has a service listed as A.example"
+}
+
+test "mistakes in the other files are refused" {
+  expect refusal("", services, sites) == "clients.csv: there's no column called client"
+  expect refusal(clients, services.replace("needs", "need"), sites)
+    == "services.csv: unknown column need"
+  expect refusal("{clients}Me,me@c.example\n", services, sites)
+    == "clients.csv: line 4: a client can't be called me"
+  expect refusal("{clients}Cy,\"c@c.example\nBcc: x\"\n", services, sites)
+    == "clients.csv: line 4: email has a line break or a control character"
+  expect refusal(clients, services, "{sites}A.example,Bob,\n")
+    == "sites.csv: line 3: A.example is listed twice"
+  expect refusal(clients, services, "{sites}b.example\n")
+    == "sites.csv: a row has a different number of cells than the header, on line 3"
+}
