@@ -151,6 +151,8 @@ pub fn Inventory.find_service(self, name: Str) -> Size {
     else fail Problem { message: "{name} isn't in services.csv" }
 }
 
+pub fn Inventory.service(self, name: Str) -> read Service { @services[@find_service(name)] }
+
 pub fn Inventory.payer_name(self, payer: Payer) -> Str {
   match payer {
     :me => me

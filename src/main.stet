@@ -3,26 +3,48 @@
 import cli
 import io
 import system
+import time { Date }
+import zone
+import ./evidence { Evidence }
 import ./impact
 import ./problem { Problem }
+import ./reports
 import ./storage
 
 // Tracks the domains, hosting plans and licenses behind your clients' sites.
 data Options {
   dir: cli.File?,  // the folder that has clients.csv, services.csv and sites.csv (default: .)
+  today: Date?,    // act as if this were today's date
   command: Command,
 }
 
 type Command =
-  | impact(service: Text)  // show the sites that a lapse would take down
+  | status                                // list every service, soonest expiry first
+  | impact(service: Text)                 // show the sites that a lapse would take down
+  | history(service: Text)                // show a service's earlier expiry dates
+  | record(service: Text, expires: Date)  // enter an expiry date that the provider shows
 
-Options is cli.Cli { dir as "-C --dir DIR", command as "COMMAND" }
+Options is cli.Cli {
+  dir as "-C --dir DIR", today as "--today DATE", command as "COMMAND"
+}
+
+fn local_date() -> Date {
+  here = zone.local(system.time_zone()) catch e { fail Problem { message: "{e}" } }
+  here.to_local(Clock.now()).date
+}
 
 fn run(options: Options) -> Text {
   folder: Path = options.dir?.path() else "."
+  today = options.today else local_date()
   inventory = storage.load_inventory(folder)
   match options.command {
-    :impact(service) => impact.report(inventory, inventory.find_service(service))
+    :status => reports.status(inventory, storage.load_ledger(folder), today)
+    :impact(name) => impact.report(inventory, inventory.find_service(name))
+    :history(name) => reports.history(storage.load_ledger(folder), inventory.service(name))
+    :record(name, expires) => {
+      seen = Evidence { service: inventory.service(name), expires }
+      storage.change_ledger(folder, (edit ledger) => evidence.enter(edit ledger, seen, today))
+    }
   }
 }
 

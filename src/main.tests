@@ -1,5 +1,7 @@
 // These tests run the real main on a simulated machine, in a copy of example/.
-import server/scenarios { CommandResult, run_command, write_file }
+import server/scenarios {
+  CommandResult, check_all_or_nothing, check_concurrent, read_file, run_command, write_file,
+}
 
 const clients_csv: [u8] = embed "../example/clients.csv"
 const services_csv: [u8] = embed "../example/services.csv"
@@ -20,6 +22,8 @@ fn output_of(arguments: Str) -> Text {
   expect (result.exit_code, result.stderr) == (0, "")
   result.stdout.trim_suffix("\n")
 }
+
+fn on(today: Str, arguments: Str) -> Text { output_of("--today {today} {arguments}") }
 
 fn refused(message: Str) -> CommandResult {
   CommandResult { exit_code: 1, stderr: "renewals: {message}\n" }
@@ -52,4 +56,73 @@ test "mistakes are reported" with scenarios {
     write_file("sites.csv", "site,client,needs\nx,Dot,\n")
     expect run_command("impact x") == refused("sites.csv: line 2: Dot isn't in clients.csv")
   })
+}
+
+test "only a later date is a renewal, and earlier dates are remembered" with scenarios {
+  in_example(() => {
+    expect output_of("history acme-domain") == "acme-domain has no expiry date yet."
+    expect on("2027-01-06", "record acme-domain 2027-02-01")
+      == "acme-domain: now tracked, expires 2027-02-01"
+    expect on("2027-01-07", "record acme-domain 2027-02-01")
+      == "acme-domain: unchanged, expires 2027-02-01"
+    expect on("2027-01-08", "record ACME-domain 2028-02-01")
+      == "acme-domain: renewed from 2027-02-01 to 2028-02-01"
+    expect on("2027-01-09", "record acme-domain 2027-02-01")
+      == "acme-domain: ignored 2027-02-01, which is before the known expiry 2028-02-01"
+    expect output_of("history acme-domain") == """
+      acme-domain expires 2028-02-01.
+      2027-01-08: renewed from 2027-02-01 to 2028-02-01
+      """
+  })
+}
+
+test "status puts unknown dates first, and then the soonest" with scenarios {
+  in_example(() => {
+    _ = output_of("record acme-domain 2027-06-01")
+    _ = output_of("record studio-hosting 2027-01-04")
+    expect on("2027-01-06", "status") == """
+      SERVICE         KIND     PAID BY       EXPIRES     DAYS  SITES
+      birch-domain    domain   Birch Dental  unknown               1
+      cedar-domain    domain   me            unknown               1
+      panel-license   license  me            unknown               4
+      shop-plugin     license  Acme Bakery   unknown               1
+      studio-hosting  hosting  me            2027-01-04    -2      4
+      acme-domain     domain   Acme Bakery   2027-06-01   146      2
+      """
+  })
+}
+
+test "a damaged ledger is never replaced" with scenarios {
+  in_example(() => {
+    write_file("ledger.json", `{"tracks":`)
+    result = run_command(each("status", "record acme-domain 2027-06-01"))
+    expect result.exit_code == 1
+    expect result.stderr.starts_with("renewals: ledger.json can't be read")
+    expect read_file("ledger.json") == `{"tracks":`
+  })
+}
+
+// The commands that change the ledger, and one that reads it.
+table Concurrent | arguments: Str {
+  status         | "--today 2027-01-06 status"
+  record_new     | "--today 2027-01-06 record acme-domain 2027-02-01"
+  renew          | "--today 2027-01-06 record studio-hosting 2028-01-20"
+}
+
+fn with_ledger(scene: fn()) {
+  in_example(() => {
+    _ = on("2027-01-06", "record studio-hosting 2027-01-20")
+    scene()
+  })
+}
+
+test "whatever fails, the ledger is the old one or the new one" with scenarios {
+  with_ledger(() => check_all_or_nothing(Concurrent.renew.arguments))
+}
+
+test "two commands at once act as if one ran after the other" (
+  first: Concurrent,
+  second: Concurrent,
+) with scenarios {
+  with_ledger(() => check_concurrent(first.arguments, second.arguments))
 }

@@ -1,7 +1,11 @@
-// The files in the freelancer's folder.
+// The files in the freelancer's folder. She edits the three CSV files, and the program only ever
+// writes ledger.json.
 
 import io
+import json
 import ./inventory { Inventory }
+import ./ledger { Ledger }
+import ./problem { Problem }
 
 pub fn load_inventory(folder: Path) -> Inventory {
   inventory.parse(
@@ -9,4 +13,30 @@ pub fn load_inventory(folder: Path) -> Inventory {
     io.read_text("{folder}/services.csv"),
     io.read_text("{folder}/sites.csv"),
   )
+}
+
+pub fn load_ledger(folder: Path) -> Ledger {
+  saved = io.read("{folder}/ledger.json") catch io.Error { reason: :missing, .. } {
+    return Ledger {}
+  }
+
+  decode(saved)
+}
+
+// Saves all of a change or none of it, while other runs wait. Returns what `change` returned.
+pub fn change_ledger(folder: Path, change: fn(edit Ledger) -> Text fails Problem) -> Text {
+  var output = ""
+  io.update("{folder}/ledger.json", contents => {
+    var ledger = if contents is some(saved) { decode(saved) } else { Ledger {} }
+    output = change(edit ledger)
+    concat([json.pretty(json.encode(ledger)), "\n"])
+  })
+
+  output
+}
+
+fn decode(saved: [u8]) -> Ledger {
+  json.decode_saved<Ledger>(saved) catch e {
+    fail Problem { message: "ledger.json can't be read, and was left as it is: {e}" }
+  }
 }

@@ -1,0 +1,37 @@
+// What is remembered about one service: when it expires, and how it was renewed before.
+
+import json { Json }
+import time { Date }
+
+pub data Renewal { from: Date, to: Date, seen_on: Date }
+
+pub type Track { pub readonly expires: Date, pub readonly renewals: List<Renewal> = [] }
+  // Each renewal starts where the one before it ended, so no stretch of time is renewed twice.
+  claim every renewal in @renewals { renewal.from < renewal.to }
+  claim every at in 1..@renewals.size { @renewals[at - 1].to == @renewals[at].from }
+  claim if @renewals.last() is some(latest) { latest.to == @expires }
+
+pub Track is Json
+
+// The first date only says where things stand. It isn't a renewal.
+pub fn Track.new(expires: Date) -> Track { Track { expires } }
+
+// Takes in an expiry date from the provider, and returns the renewal that it shows, if any.
+pub fn Track.observe(edit self, expires: Date, today: Date) -> Renewal? {
+  claim (result is not none) == (expires > old @expires)
+  claim if result is some(renewal) {
+    @expires == expires
+      and renewal.from == old @expires
+      and renewal.to == expires
+      and @renewals == old @renewals + [renewal]
+  } else {
+    identical(self, old self)
+  }
+
+  if expires <= @expires { return none }
+
+  renewal = Renewal { from: @expires, to: expires, seen_on: today }
+  @renewals.push(renewal)
+  @expires = expires
+  renewal
+}
