@@ -5,10 +5,14 @@ import io
 import system
 import time { Date }
 import zone
+import ./dates
 import ./evidence { Evidence }
+import ./exports
 import ./impact
+import ./inventory { Inventory }
 import ./problem { Problem }
 import ./reports
+import ./sheet
 import ./storage
 
 // Tracks the domains, hosting plans and licenses behind your clients' sites.
@@ -19,10 +23,20 @@ data Options {
 }
 
 type Command =
-  | status                                // list every service, soonest expiry first
-  | impact(service: Text)                 // show the sites that a lapse would take down
-  | history(service: Text)                // show a service's earlier expiry dates
+  | status  // list every service, soonest expiry first
+  | impact(service: Text)  // show the sites that a lapse would take down
+  | history(service: Text)  // show a service's earlier expiry dates
+  | import_(provider: Text, file: cli.File, ImportOptions)  // read a provider's CSV export
   | record(service: Text, expires: Date)  // enter an expiry date that the provider shows
+
+data ImportOptions {
+  name_column: Text?,   // the column that names each service, if it isn't obvious
+  date_column: Text?,   // the column of expiry dates, if it isn't obvious
+  dates: dates.Order?,  // how to read a date such as 3/4/2027
+}
+
+Command is cli.Cli { import_ as "import" }
+ImportOptions is cli.Cli { dates as "--dates" }
 
 Options is cli.Cli {
   dir as "-C --dir DIR", today as "--today DATE", command as "COMMAND"
@@ -33,19 +47,42 @@ fn local_date() -> Date {
   here.to_local(Clock.now()).date
 }
 
+// Where and when a command runs.
+data Desk { folder: Path, today: Date, inventory: Inventory }
+
 fn run(options: Options) -> Text {
   folder: Path = options.dir?.path() else "."
   today = options.today else local_date()
-  inventory = storage.load_inventory(folder)
+  desk = Desk { folder, today, inventory: storage.load_inventory(folder) }
+  inventory = desk.inventory
+
   match options.command {
     :status => reports.status(inventory, storage.load_ledger(folder), today)
     :impact(name) => impact.report(inventory, inventory.find_service(name))
     :history(name) => reports.history(storage.load_ledger(folder), inventory.service(name))
-    :record(name, expires) => {
-      seen = Evidence { service: inventory.service(name), expires }
-      storage.change_ledger(folder, (edit ledger) => evidence.enter(edit ledger, seen, today))
-    }
+    :import_(provider, file, how) => desk.import_export(provider, file, how)
+    :record(name, expires) => desk.enter([Evidence { service: inventory.service(name), expires }])
   }
+}
+
+fn Desk.import_export(self, provider: Str, file: cli.File, how: ImportOptions) -> Text {
+  layout = exports.Layout {
+    name_column: how.name_column,
+    date_column: how.date_column,
+    dates: how.dates,
+  }
+
+  rows = sheet.parse("{file}", io.read_text(file.path()))
+  export = exports.read(@inventory, provider, rows, layout)
+  @enter(export.evidence) + export.mismatches()
+}
+
+fn Desk.enter(self, found: [Evidence]) -> Text {
+  storage.change_ledger(@folder, (edit ledger) => {
+    var text = ""
+    for seen in found { text.add(evidence.enter(edit ledger, seen, @today)) }
+    text
+  })
 }
 
 fn main() -> u8 {

@@ -3,18 +3,9 @@ import server/scenarios {
   CommandResult, check_all_or_nothing, check_concurrent, read_file, run_command, write_file,
 }
 
-const clients_csv: [u8] = embed "../example/clients.csv"
-const services_csv: [u8] = embed "../example/services.csv"
-const sites_csv: [u8] = embed "../example/sites.csv"
+const example = embed "../example/"
 
-fn in_example(scene: fn()) {
-  files: [(Str, [u8])] = [
-    ("clients.csv", clients_csv),
-    ("services.csv", services_csv),
-    ("sites.csv", sites_csv),
-  ]
-  scenarios.run(main, autostart: false, files: files, scene)
-}
+fn in_example(scene: fn()) { scenarios.run(main, autostart: false, files: example, scene) }
 
 // Runs a command that has to succeed, and returns what it printed, less the last line break.
 fn output_of(arguments: Str) -> Text {
@@ -92,6 +83,33 @@ test "status puts unknown dates first, and then the soonest" with scenarios {
   })
 }
 
+test "exports are imported, in any order and any number of times" with scenarios {
+  in_example(() => {
+    expect output_of("import hostwell hostwell-january.csv --dates dmy") == """
+      studio-hosting: now tracked, expires 2027-01-20
+      panel-license: now tracked, expires 2027-02-15
+      """
+    expect output_of("import hostwell hostwell-february.csv --dates dmy") == """
+      studio-hosting: renewed from 2027-01-20 to 2028-01-20
+      panel-license: renewed from 2027-02-15 to 2027-03-15
+      """
+
+    saved = read_file("ledger.json")
+    _ = output_of("import hostwell hostwell-january.csv --dates dmy")
+    _ = output_of("import hostwell hostwell-february.csv --dates dmy")
+    expect read_file("ledger.json") == saved
+  })
+}
+
+test "nothing is taken from an export with a bad line" with scenarios {
+  in_example(() => {
+    write_file("bad.csv", "product,expires\nVPS 2,2028-01-20\nControl panel,3/4/2027\n")
+    expect run_command("import hostwell bad.csv")
+      == refused(`bad.csv: line 3: "3/4/2027" needs --dates dmy or --dates mdy`)
+    expect read_file("ledger.json") is none
+  })
+}
+
 test "a damaged ledger is never replaced" with scenarios {
   in_example(() => {
     write_file("ledger.json", `{"tracks":`)
@@ -106,7 +124,7 @@ test "a damaged ledger is never replaced" with scenarios {
 table Concurrent | arguments: Str {
   status         | "--today 2027-01-06 status"
   record_new     | "--today 2027-01-06 record acme-domain 2027-02-01"
-  renew          | "--today 2027-01-06 record studio-hosting 2028-01-20"
+  renew          | "--today 2027-01-06 import hostwell hostwell-february.csv --dates dmy"
 }
 
 fn with_ledger(scene: fn()) {

@@ -1,0 +1,110 @@
+// Reads a provider's CSV export as evidence about that provider's services.
+
+import printf
+import unicode
+import ./dates
+import ./evidence { Evidence }
+import ./inventory { Inventory, Service }
+import ./problem { Problem }
+import ./sheet { Row, Sheet }
+
+// What the user may have to say about an export's layout.
+pub data Layout { name_column: Text? = none, date_column: Text? = none, dates: dates.Order? = none }
+
+pub data Export {
+  evidence: List<Evidence>,
+  unknown: List<Text>,  // lines that match no service
+  absent: List<Text>,   // the provider's services that have no line
+}
+
+const name_headings: [Str] = [
+  "domain", "domain_name", "service", "product", "plan", "license", "subscription", "item", "name",
+]
+
+const date_headings: [Str] = [
+  "expires", "expires_on", "expires_at", "expiry", "expiry_date", "expiration", "expiration_date",
+  "valid_until", "paid_until", "renewal_date", "next_due_date",
+]
+
+// Only `provider`'s services are matched. A host often lists a plan under its domain's name, and
+// that date mustn't pass for the domain's.
+pub fn read(inventory: Inventory, provider: Str, export: Sheet, layout: Layout) -> Export {
+  services = services_of(inventory, provider)
+  name_column = find_column(export, layout.name_column, name_headings, "--name-column")
+  date_column = find_column(export, layout.date_column, date_headings, "--date-column")
+
+  var found = Map<Text, Evidence>(), unknown = List<Text>()
+  for row in export.rows {
+    name = row.cell(name_column)
+    key = unicode.name_key(name)
+    service = services.get(key) else {
+      if not name.is_empty() { unknown.push(name) }
+      continue
+    }
+
+    written = row.cell(date_column)
+    expires = dates.read(written, layout.dates) catch e {
+      fail row.problem("\"{written}\" {e.message}")
+    }
+
+    evidence = Evidence { service, expires }
+    if found.get(key) is some(earlier) and earlier != evidence {
+      fail row.problem("{name} is listed twice, and the lines disagree")
+    }
+
+    found[key] = evidence
+  }
+
+  var absent = List<Text>()
+  for key, service in services {
+    if not found.has(key) { absent.push(service.name) }
+  }
+
+  Export { evidence: found.values(), unknown, absent }
+}
+
+// Returns the provider's services, by the key of what its export calls them.
+fn services_of(inventory: Inventory, provider: Str) -> Map<Text, Service> {
+  var services = Map<Text, Service>()
+  for service in inventory.services {
+    if unicode.name_key(service.provider) == unicode.name_key(provider) {
+      services[unicode.name_key(service.listed_as)] = service
+    }
+  }
+
+  if services.is_empty() {
+    fail Problem { message: "no service in services.csv has the provider {provider}" }
+  }
+
+  services
+}
+
+fn find_column(export: Sheet, chosen: Text?, usual: [Str], option: Str) -> Text {
+  if chosen is some(heading) { return named_column(export, heading) }
+
+  [column] = export.columns.filter(heading => usual.has(heading)) else fail Problem {
+    message: "{export.file}: use {option} to choose from {export.columns.join(", ")}",
+  }
+
+  column
+}
+
+fn named_column(export: Sheet, heading: Str) -> Text {
+  column = sheet.column_key(heading)
+  if not export.columns.has(column) {
+    fail Problem { message: "{export.file}: there's no column called {heading}" }
+  }
+
+  column
+}
+
+// Returns a line for each thing that the export and services.csv don't have in common.
+pub fn Export.mismatches(self) -> Text {
+  var text = ""
+  for name in @absent { text.add("{name}: not in this export\n") }
+  for name in @unknown {
+    text.add("{printf.replace_control_chars(name)}: skipped, as services.csv doesn't list it\n")
+  }
+
+  text
+}

@@ -1,0 +1,56 @@
+import ./inventory as inventory_files
+
+const services_csv = """
+  service,kind,provider,listed_as,paid_by,price,months
+  a-domain,domain,Namely,a.example,me,10,12
+  b-domain,domain,Namely,b.example,me,10,12
+  a-hosting,hosting,Hostwell,a.example,me,10,12
+  """
+
+fn read_csv(provider: Str, text: Str, layout: Layout = Layout {}) -> Export {
+  inventory = inventory_files.parse("client,email", services_csv, "site,client,needs")
+  read(inventory, provider, sheet.parse("x.csv", text), layout)
+}
+
+fn dates_in(export: Export) -> List<Text> {
+  export.evidence.map(evidence => "{evidence.service.name} {evidence.expires}")
+}
+
+test "a host's date for a domain's name isn't the domain's date" {
+  text = "Domain,Expiry Date\nA.example,2028-01-01\n"
+  expect dates_in(read_csv("hostwell", text)) == ["a-hosting 2028-01-01"]
+  expect dates_in(read_csv("Namely", text)) == ["a-domain 2028-01-01"]
+  expect read_csv("Other", text) fails Problem {
+    message: "no service in services.csv has the provider Other",
+  }
+}
+
+test "lines and services that don't match are reported" {
+  export = read_csv("Namely", "domain\texpires\na.example\t2028-01-01\nz\u{1b}.example\tnever\n")
+  expect dates_in(export) == ["a-domain 2028-01-01"]
+  expect export.absent == ["b-domain"]
+  expect export.unknown.size == 1
+  expect not export.mismatches().has('\u{1b}')
+}
+
+test "a column is only chosen when there's no doubt" {
+  text = "Product,Domain,Ends\nBasic,a.example,1/2/2028\n"
+  expect read_csv("Namely", text) fails Problem {
+    message: "x.csv: use --name-column to choose from product, domain, ends",
+  }
+
+  expect read_csv("Namely", text, Layout { name_column: "Site" }) fails Problem {
+    message: "x.csv: there's no column called Site",
+  }
+
+  layout = Layout { name_column: "Domain", date_column: "ends", dates: :dmy }
+  expect dates_in(read_csv("Namely", text, layout)) == ["a-domain 2028-02-01"]
+}
+
+test "a repeated line has to agree with the first" {
+  text = "domain,expires\na.example,2028-01-01\n"
+  expect dates_in(read_csv("Namely", "{text}a.example,1 Jan 2028")) == ["a-domain 2028-01-01"]
+  expect read_csv("Namely", "{text}a.example,2029-01-01") fails Problem {
+    message: "x.csv: line 3: a.example is listed twice, and the lines disagree",
+  }
+}
