@@ -6,6 +6,7 @@ import system
 import time { Date }
 import zone
 import ./dates
+import ./drafts
 import ./evidence { Evidence }
 import ./exports
 import ./impact
@@ -14,6 +15,7 @@ import ./problem { Problem }
 import ./reports
 import ./sheet
 import ./storage
+import ./wording
 
 // Tracks the domains, hosting plans and licenses behind your clients' sites.
 data Options {
@@ -28,6 +30,7 @@ type Command =
   | history(service: Text)  // show a service's earlier expiry dates
   | import_(provider: Text, file: cli.File, ImportOptions)  // read a provider's CSV export
   | record(service: Text, expires: Date)  // enter an expiry date that the provider shows
+  | draft  // print the reminders that are due, in one message for each payer
 
 data ImportOptions {
   name_column: Text?,   // the column that names each service, if it isn't obvious
@@ -62,6 +65,7 @@ fn run(options: Options) -> Text {
     :history(name) => reports.history(storage.load_ledger(folder), inventory.service(name))
     :import_(provider, file, how) => desk.import_export(provider, file, how)
     :record(name, expires) => desk.enter([Evidence { service: inventory.service(name), expires }])
+    :draft => desk.draft()
   }
 }
 
@@ -83,6 +87,11 @@ fn Desk.enter(self, found: [Evidence]) -> Text {
     for seen in found { text.add(evidence.enter(edit ledger, seen, @today)) }
     text
   })
+}
+
+fn Desk.draft(self) -> Text {
+  ledger = storage.load_ledger(@folder)
+  wording.all_messages(@inventory, ledger, drafts.plan(@inventory, ledger, @today))
 }
 
 fn main() -> u8 {

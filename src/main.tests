@@ -110,6 +110,69 @@ test "nothing is taken from an export with a bad line" with scenarios {
   })
 }
 
+test "a client gets one message, with the most urgent service first" with scenarios {
+  in_example(() => {
+    _ = output_of("record acme-domain 2027-01-30")
+    _ = output_of("record shop-plugin 2027-01-06")
+    _ = output_of("record birch-domain 2027-06-01")
+    _ = output_of("record studio-hosting 2027-01-05")
+    expect on("2027-01-06", "draft") == """
+      To: me
+      Subject: Expired: 1 service to renew
+
+      You pay for these yourself.
+
+      * Expired: VPS 2 (hosting at Hostwell)
+        It expired on 2027-01-05, 1 day ago.
+        It costs 250.00 for 12 months.
+        A lapse takes down: acmebakery.example, shop.acmebakery.example, birchdental.example, cedaryoga.example
+
+      ------------------------------------------------------------------------
+
+      To: ann@acmebakery.example
+      Subject: Last call: 2 services to renew
+
+      Hello Acme Bakery,
+
+      Time has almost run out. Please renew the following today.
+
+      * Last call: shop-plugin (license at Cartworks)
+        It expires today, 2027-01-06.
+        It costs 79.00 for 12 months.
+        A lapse takes down: shop.acmebakery.example
+
+      * Notice: acmebakery.example (domain at Namely)
+        It expires on 2027-01-30, in 24 days.
+        It costs 14.00 for 12 months.
+        A lapse takes down: acmebakery.example, shop.acmebakery.example
+
+      I'll stop reminding you once the provider shows a later expiry date.
+
+      ------------------------------------------------------------------------
+
+      No expiry date is known yet for: cedar-domain, panel-license
+      """
+    expect on("2026-06-01", "draft").starts_with("No reminders are due.")
+  })
+}
+
+// Changes services.csv as the user would.
+fn edit_services(before: Str, after: Str) {
+  services = read_file("services.csv") else panic("the example has this file")
+  expect services.contains(before)
+  write_file("services.csv", services.replace(before, after))
+}
+
+test "a client who pays for a shared service isn't told about other clients" with scenarios {
+  in_example(() => {
+    edit_services("VPS 2,me", "VPS 2,Birch Dental")
+    _ = output_of("record studio-hosting 2027-01-20")
+    message = on("2027-01-06", "draft").cut_text("-----").0
+    expect message.contains("A lapse takes down: birchdental.example\n")
+    expect not message.contains("acme") and not message.contains("cedar")
+  })
+}
+
 test "a damaged ledger is never replaced" with scenarios {
   in_example(() => {
     write_file("ledger.json", `{"tracks":`)
