@@ -1,6 +1,7 @@
 // Works out which reminders are due, and combines them into one message for each payer.
 
 import time { Date }
+import ./chase { Chase }
 import ./escalation { Level }
 import ./impact { Dependents }
 import ./inventory { Inventory, Payer, Service, Site }
@@ -12,6 +13,7 @@ pub data Item {
   level: Level,
   expires: Date,
   days_left: Int,
+  chase: Chase?,
   sites: List<Site>,  // those at risk that the payer may be told about
 }
 
@@ -25,9 +27,10 @@ pub fn plan(inventory: Inventory, ledger: Ledger, today: Date) -> List<Draft> {
   for at, service in inventory.services {
     track = ledger.track(service) else continue
     days_left = time.days_between(today, track.expires)
-    level = escalation.level_due(days_left, service.term, none) else continue
+    chase = ledger.chase(inventory, service)
+    level = escalation.level_due(days_left, service.term, chase?.previous(today)) else continue
     sites = visible_sites(dependents.sites_down(inventory, at), service.payer)
-    due.push(Item { service, level, expires: track.expires, days_left, sites })
+    due.push(Item { service, level, expires: track.expires, days_left, chase, sites })
   }
 
   due.sort_by(item => (-item.level.rank, item.days_left))

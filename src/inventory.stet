@@ -153,6 +153,10 @@ pub fn Inventory.find_service(self, name: Str) -> Size {
 
 pub fn Inventory.service(self, name: Str) -> read Service { @services[@find_service(name)] }
 
+pub fn Inventory.payer_key(self, service: Service) -> Text {
+  unicode.name_key(@payer_name(service.payer))
+}
+
 pub fn Inventory.payer_name(self, payer: Payer) -> Str {
   match payer {
     :me => me

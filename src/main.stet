@@ -5,10 +5,12 @@ import io
 import system
 import time { Date }
 import zone
+import ./chase { Answer }
 import ./dates
 import ./drafts
 import ./evidence { Evidence }
 import ./exports
+import ./follow_up
 import ./impact
 import ./inventory { Inventory }
 import ./problem { Problem }
@@ -31,6 +33,12 @@ type Command =
   | import_(provider: Text, file: cli.File, ImportOptions)  // read a provider's CSV export
   | record(service: Text, expires: Date)  // enter an expiry date that the provider shows
   | draft  // print the reminders that are due, in one message for each payer
+  | sent(payers: List<Text>)  // note that you sent the latest drafts, or just those to these payers
+  | answered(service: Text, AnswerOptions)  // note that the payer has answered
+
+data AnswerOptions {
+  promised: Date?,  // the date by which they promised to renew
+}
 
 data ImportOptions {
   name_column: Text?,   // the column that names each service, if it isn't obvious
@@ -66,6 +74,8 @@ fn run(options: Options) -> Text {
     :import_(provider, file, how) => desk.import_export(provider, file, how)
     :record(name, expires) => desk.enter([Evidence { service: inventory.service(name), expires }])
     :draft => desk.draft()
+    :sent(payers) => desk.mark_sent(payers)
+    :answered(name, said) => desk.note_answer(name, said.promised)
   }
 }
 
@@ -90,8 +100,24 @@ fn Desk.enter(self, found: [Evidence]) -> Text {
 }
 
 fn Desk.draft(self) -> Text {
-  ledger = storage.load_ledger(@folder)
-  wording.all_messages(@inventory, ledger, drafts.plan(@inventory, ledger, @today))
+  storage.change_ledger(@folder, (edit ledger) => {
+    planned = drafts.plan(@inventory, ledger, @today)
+    follow_up.keep_drafts(edit ledger, @inventory, planned, @today)
+    wording.all_messages(@inventory, ledger, planned)
+  })
+}
+
+fn Desk.mark_sent(self, payers: [Text]) -> Text {
+  storage.change_ledger(@folder, (edit ledger) => {
+    follow_up.mark_sent(edit ledger, @inventory, payers, @today)
+  })
+}
+
+fn Desk.note_answer(self, name: Str, promised: Date?) -> Text {
+  service = @inventory.service(name)
+  storage.change_ledger(@folder, (edit ledger) => {
+    follow_up.note_answer(edit ledger, @inventory, service, Answer { on: @today, promised })
+  })
 }
 
 fn main() -> u8 {

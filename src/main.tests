@@ -72,7 +72,7 @@ test "status puts unknown dates first, and then the soonest" with scenarios {
     _ = output_of("record acme-domain 2027-06-01")
     _ = output_of("record studio-hosting 2027-01-04")
     expect on("2027-01-06", "status") == """
-      SERVICE         KIND     PAID BY       EXPIRES     DAYS  SITES
+      SERVICE         KIND     PAID BY       EXPIRES     DAYS  SITES  LAST REMINDER
       birch-domain    domain   Birch Dental  unknown               1
       cedar-domain    domain   me            unknown               1
       panel-license   license  me            unknown               4
@@ -173,6 +173,86 @@ test "a client who pays for a shared service isn't told about other clients" wit
   })
 }
 
+fn subjects_on(today: Str) -> Text {
+  output = on(today, "draft")
+  subjects = output.lines().filter_map(line => line.strip_prefix("Subject: "))
+  subjects.map(subject => subject.cut(':').0).join(", ")
+}
+
+test "a reminder only counts once it's sent, and then silence escalates it" with scenarios {
+  in_example(() => {
+    _ = output_of("record acme-domain 2027-01-30")
+    expect subjects_on("2026-12-31") == "Notice"
+    expect subjects_on("2027-01-07") == "Notice"
+    expect on("2027-01-07", "sent 'acme bakery'") == "acme-domain: sent to Acme Bakery"
+    expect run_command("sent") == refused("no draft is waiting to be sent")
+    expect subjects_on("2027-01-13") == ""
+    expect subjects_on("2027-01-14") == "Reminder"
+    expect on("2027-01-14", "draft").contains("The reminder of 2027-01-07 hasn't been answered.")
+    expect on("2027-01-14", "status").ends_with("notice on 2027-01-07, unanswered")
+  })
+}
+
+fn with_notice_sent(scene: fn()) {
+  in_example(() => {
+    _ = output_of("record acme-domain 2027-01-30")
+    expect subjects_on("2026-12-31") == "Notice"
+    _ = on("2026-12-31", "sent")
+    scene()
+  })
+}
+
+test "a promise doesn't close a renewal, and a later expiry date does" with scenarios {
+  with_notice_sent(() => {
+    _ = on("2027-01-01", "answered acme-domain --promised 2099-01-01")
+    expect subjects_on("2027-01-15") == ""
+    expect subjects_on("2027-01-16") == "Reminder"
+    expect subjects_on("2027-03-01") == "Expired"
+    expect on("2027-03-01", "draft").contains("Renewal was promised by 2099-01-01, but")
+
+    _ = output_of("record acme-domain 2028-01-30")
+    expect run_command("--today 2027-03-01 sent") == refused("no draft is waiting to be sent")
+    expect subjects_on("2027-03-01") == ""
+    expect subjects_on("2027-12-31") == "Notice"
+  })
+}
+
+test "a missed promise counts as no answer" with scenarios {
+  with_notice_sent(() => {
+    _ = on("2027-01-01", "answered acme-domain --promised 2027-01-09")
+    expect subjects_on("2027-01-09") == ""
+    expect subjects_on("2027-01-10") == "Reminder"
+    expect on("2027-01-10", "status").ends_with("promise of 2027-01-09 missed")
+  })
+}
+
+test "a new payer starts afresh" with scenarios {
+  with_notice_sent(() => {
+    edit_services("acmebakery.example,Acme Bakery", "acmebakery.example,me")
+    expect subjects_on("2027-01-01") == "Notice"
+  })
+}
+
+test "looking ahead can't silence today's reminders" with scenarios {
+  with_notice_sent(() => {
+    expect subjects_on("2030-01-01") == "Expired"
+    expect run_command("--today 2027-01-01 sent") == refused("no draft is waiting to be sent")
+    _ = on("2030-01-01", "sent")
+    expect subjects_on("2027-01-29") == "Last call"
+  })
+}
+
+test "sent and answered refuse what they can't do in full" with scenarios {
+  with_notice_sent(() => {
+    expect subjects_on("2027-01-29") == "Last call"
+    saved = read_file("ledger.json")
+    expect run_command("--today 2027-01-29 sent 'Acme Bakery' Dot")
+      == refused("no draft to Dot is waiting to be sent")
+    expect run_command("answered shop-plugin") == refused("shop-plugin has no expiry date yet")
+    expect read_file("ledger.json") == saved
+  })
+}
+
 test "a damaged ledger is never replaced" with scenarios {
   in_example(() => {
     write_file("ledger.json", `{"tracks":`)
@@ -186,6 +266,9 @@ test "a damaged ledger is never replaced" with scenarios {
 // The commands that change the ledger, and one that reads it.
 table Concurrent | arguments: Str {
   status         | "--today 2027-01-06 status"
+  draft          | "--today 2027-01-06 draft"
+  sent           | "--today 2027-01-06 sent"
+  answered       | "--today 2027-01-06 answered studio-hosting"
   record_new     | "--today 2027-01-06 record acme-domain 2027-02-01"
   renew          | "--today 2027-01-06 import hostwell hostwell-february.csv --dates dmy"
 }
@@ -193,6 +276,7 @@ table Concurrent | arguments: Str {
 fn with_ledger(scene: fn()) {
   in_example(() => {
     _ = on("2027-01-06", "record studio-hosting 2027-01-20")
+    _ = on("2027-01-06", "draft")
     scene()
   })
 }

@@ -20,12 +20,15 @@ pub fn status(inventory: Inventory, ledger: Ledger, today: Date) -> Text {
       track.map(known => "{known.expires}") else "unknown",
       days_left.map(days => "{days}") else "",
       "{dependents.sites_down(inventory, at).size}",
+      ledger.chase(inventory, service)?.summary(today) else "",
     ]
     rows.push((days_left else Int.min_value(), cells))
   }
 
   rows.sort_by(row => row.0)
-  var lines: List<List<Text>> = [["SERVICE", "KIND", "PAID BY", "EXPIRES", "DAYS", "SITES"]]
+  var lines: List<List<Text>> = [
+    ["SERVICE", "KIND", "PAID BY", "EXPIRES", "DAYS", "SITES", "LAST REMINDER"],
+  ]
   for (_, cells) in take rows { lines.push(cells) }
   unicode.format_table(lines, [:left, :left, :left, :left, :right, :right])
 }

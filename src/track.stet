@@ -2,10 +2,15 @@
 
 import json { Json }
 import time { Date }
+import ./chase { Chase }
 
 pub data Renewal { from: Date, to: Date, seen_on: Date }
 
-pub type Track { pub readonly expires: Date, pub readonly renewals: List<Renewal> = [] }
+pub type Track {
+  pub readonly expires: Date,
+  pub readonly renewals: List<Renewal> = [],
+  pub chase: Chase? = none,
+}
   // Each renewal starts where the one before it ended, so no stretch of time is renewed twice.
   claim every renewal in @renewals { renewal.from < renewal.to }
   claim every at in 1..@renewals.size { @renewals[at - 1].to == @renewals[at].from }
@@ -24,6 +29,7 @@ pub fn Track.observe(edit self, expires: Date, today: Date) -> Renewal? {
       and renewal.from == old @expires
       and renewal.to == expires
       and @renewals == old @renewals + [renewal]
+      and @chase is none
   } else {
     identical(self, old self)
   }
@@ -33,5 +39,6 @@ pub fn Track.observe(edit self, expires: Date, today: Date) -> Renewal? {
   renewal = Renewal { from: @expires, to: expires, seen_on: today }
   @renewals.push(renewal)
   @expires = expires
+  @chase = none
   renewal
 }

@@ -1,5 +1,6 @@
 // The text of the reminders.
 
+import ./chase { Chase }
 import ./drafts { Draft, Item }
 import ./escalation { Level }
 import ./inventory { Inventory }
@@ -52,7 +53,21 @@ fn describe(item: Item) -> Text {
     text.add("  A lapse takes down: {item.sites.map(site => site.name).join(", ")}\n")
   }
 
+  if item.chase is some(chase) and recap(chase) is some(line) { text.add("  {line}\n") }
   text
+}
+
+fn recap(chase: Chase) -> Text? {
+  if chase.answer is some(answer) and answer.promised is some(date) {
+    return "Renewal was promised by {date}, but I haven't seen a later expiry date yet."
+  }
+
+  sent = try chase.sent
+  if sent.is_answered {
+    return "Thanks for your answer. I haven't seen a later expiry date yet."
+  }
+
+  "The reminder of {sent.on} hasn't been answered."
 }
 
 fn expiry(item: Item) -> Text {

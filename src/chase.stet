@@ -1,0 +1,63 @@
+// The reminders and answers about one expiry date. Nothing here can change that date.
+
+import json { Json }
+import time { Date }
+import ./escalation { Level, Previous }
+
+// `promised` is the date by which the payer said that it would be renewed.
+pub data Answer { on: Date, promised: Date? = none }
+pub data Reminder { level: Level, on: Date, is_answered: Bool = false }
+
+pub data Chase {
+  payer: Text,                // the key of the payer's name
+  drafted: Reminder? = none,  // doesn't count until the freelancer says that she has sent it
+  sent: Reminder? = none,     // the latest
+  answer: Answer? = none,     // the latest, which may be to an earlier reminder
+}
+
+pub Chase is Json
+
+pub fn Answer.is_broken(self, today: Date) -> Bool { @promised is some(date) and date < today }
+
+pub fn Chase.previous(self, today: Date) -> Previous? {
+  sent = try @sent
+
+  // A reminder dated in the future, by --today or a wrong clock, mustn't silence real ones.
+  if sent.on > today { return none }
+
+  is_broken = @answer is some(answer) and answer.is_broken(today)
+  Previous {
+    level: sent.level,
+    days_ago: time.days_between(sent.on, today),
+    is_answered: sent.is_answered and not is_broken,
+  }
+}
+
+// Returns false if no draft was waiting. One that was made for a later day was only a look ahead.
+pub fn Chase.mark_sent(edit self, today: Date) -> Bool {
+  if @drafted is not some(draft) or draft.on > today { return false }
+  @sent = @drafted.take()
+  true
+}
+
+pub fn Chase.note_answer(edit self, answer: Answer) {
+  @answer = answer
+  if edit @sent is some(sent) { sent.is_answered = true }
+}
+
+// A few words on where things stand, for the freelancer.
+pub fn Chase.summary(self, today: Date) -> Text {
+  var parts = List<Text>()
+  if @sent is some(sent) {
+    reply = if sent.is_answered { "answered" } else { "unanswered" }
+    parts.push("{sent.level.label.lower_ascii()} on {sent.on}, {reply}")
+  }
+
+  if @answer is some(answer) and answer.promised is some(date) {
+    parts.push(
+      if answer.is_broken(today) { "promise of {date} missed" } else { "promised by {date}" }
+    )
+  }
+
+  parts.join(", ")
+}
