@@ -1,0 +1,34 @@
+fn amounts(cost: Money, clients: [Text]) -> List<Money> {
+  Bill.new(cost, clients).shares.map(share => share.amount)
+}
+
+expect amounts(100.00, ["a", "b", "c"]) == [33.34, 33.33, 33.33]
+expect amounts(0.02, ["a", "b", "c"]) == [0.01, 0.01, 0.00]
+expect amounts(9.99, ["a"]) == [9.99]
+expect amounts(9.99, []).is_empty()
+
+fn terms_after_january(to: Str, term: Months) -> Int {
+  from = Date.of(2027, 1, 31) else panic("that's a date")
+  terms_bought(from, Date.parse(to) else panic("not a date"), term)
+}
+
+test "each whole term is paid for" {
+  expect terms_after_january("2027-02-28", 1) == 1
+  expect terms_after_january("2027-04-30", 1) == 3
+  expect terms_after_january("2028-01-30", 12) == 1
+  expect terms_after_january("2029-01-31", 12) == 2
+}
+
+test "a part of a term is paid for only if it's the first, and at least half" {
+  expect terms_after_january("2027-02-01", 1) == 0
+  expect terms_after_january("2027-03-02", 12) == 0
+  expect terms_after_january("2027-12-31", 12) == 1
+  expect terms_after_january("2028-09-30", 12) == 1
+}
+
+type Few = Int where 1 <= it <= 120
+
+test "whole terms are counted exactly from any date" (from: Date, term: Few, terms: Few) {
+  to = from.plus_months(term * terms) else return
+  expect terms_bought(from, to, term) == terms
+}
