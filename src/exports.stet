@@ -4,7 +4,7 @@ import printf
 import unicode
 import ./dates
 import ./evidence { Evidence }
-import ./inventory { Inventory, Service }
+import ./inventory { Inventory }
 import ./problem { Problem }
 import ./sheet { Row, Sheet }
 
@@ -57,18 +57,18 @@ pub fn read(inventory: Inventory, provider: Str, export: Sheet, layout: Layout) 
 
   var absent = List<Text>()
   for key, service in services {
-    if not found.has(key) { absent.push(service.name) }
+    if not found.has(key) { absent.push(inventory.services[service].name) }
   }
 
   Export { evidence: found.values(), unknown, absent }
 }
 
 // Returns the provider's services, by the key of what its export calls them.
-fn services_of(inventory: Inventory, provider: Str) -> Map<Text, Service> {
-  var services = Map<Text, Service>()
-  for service in inventory.services {
+fn services_of(inventory: Inventory, provider: Str) -> Map<Text, Size> {
+  var services = Map<Text, Size>()
+  for at, service in inventory.services {
     if unicode.name_key(service.provider) == unicode.name_key(provider) {
-      services[unicode.name_key(service.listed_as)] = service
+      services[unicode.name_key(service.listed_as)] = at
     }
   }
 

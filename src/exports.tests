@@ -7,13 +7,16 @@ const services_csv = """
   a-hosting,hosting,Hostwell,a.example,me,10,12
   """
 
+fn sample() -> Inventory {
+  inventory_files.parse("client,email", services_csv, "site,client,needs")
+}
+
 fn read_csv(provider: Str, text: Str, layout: Layout = Layout {}) -> Export {
-  inventory = inventory_files.parse("client,email", services_csv, "site,client,needs")
-  read(inventory, provider, sheet.parse("x.csv", text), layout)
+  read(sample(), provider, sheet.parse("x.csv", text), layout)
 }
 
 fn dates_in(export: Export) -> List<Text> {
-  export.evidence.map(evidence => "{evidence.service.name} {evidence.expires}")
+  export.evidence.map(evidence => "{sample().services[evidence.service].name} {evidence.expires}")
 }
 
 test "a host's date for a domain's name isn't the domain's date" {

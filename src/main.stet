@@ -13,6 +13,7 @@ import ./exports
 import ./follow_up
 import ./impact
 import ./inventory { Inventory }
+import ./money { Money }
 import ./problem { Problem }
 import ./reports
 import ./sheet
@@ -31,10 +32,15 @@ type Command =
   | impact(service: Text)  // show the sites that a lapse would take down
   | history(service: Text)  // show a service's earlier expiry dates
   | import_(provider: Text, file: cli.File, ImportOptions)  // read a provider's CSV export
-  | record(service: Text, expires: Date)  // enter an expiry date that the provider shows
+  // enter an expiry date that the provider shows
+  | record(service: Text, expires: Date, RecordOptions)
   | draft  // print the reminders that are due, in one message for each payer
   | sent(payers: List<Text>)  // note that you sent the latest drafts, or just those to these payers
   | answered(service: Text, AnswerOptions)  // note that the payer has answered
+
+data RecordOptions {
+  paid: Money?,  // what you paid for this renewal, if services.csv would get it wrong
+}
 
 data AnswerOptions {
   promised: Date?,  // the date by which they promised to renew
@@ -72,7 +78,9 @@ fn run(options: Options) -> Text {
     :impact(name) => impact.report(inventory, inventory.find_service(name))
     :history(name) => reports.history(storage.load_ledger(folder), inventory.service(name))
     :import_(provider, file, how) => desk.import_export(provider, file, how)
-    :record(name, expires) => desk.enter([Evidence { service: inventory.service(name), expires }])
+    :record(name, expires, extra) => {
+      desk.enter([Evidence { service: inventory.find_service(name), expires, paid: extra.paid }])
+    }
     :draft => desk.draft()
     :sent(payers) => desk.mark_sent(payers)
     :answered(name, said) => desk.note_answer(name, said.promised)
@@ -92,11 +100,10 @@ fn Desk.import_export(self, provider: Str, file: cli.File, how: ImportOptions) -
 }
 
 fn Desk.enter(self, found: [Evidence]) -> Text {
-  storage.change_ledger(@folder, (edit ledger) => {
-    var text = ""
-    for seen in found { text.add(evidence.enter(edit ledger, seen, @today)) }
-    text
-  })
+  storage.change_ledger(
+    @folder,
+    (edit ledger) => evidence.enter(edit ledger, @inventory, found, @today),
+  )
 }
 
 fn Desk.draft(self) -> Text {

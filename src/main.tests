@@ -57,12 +57,12 @@ test "only a later date is a renewal, and earlier dates are remembered" with sce
     expect on("2027-01-07", "record acme-domain 2027-02-01")
       == "acme-domain: unchanged, expires 2027-02-01"
     expect on("2027-01-08", "record ACME-domain 2028-02-01")
-      == "acme-domain: renewed from 2027-02-01 to 2028-02-01"
+      == "acme-domain: renewed from 2027-02-01 to 2028-02-01, with nothing to charge back"
     expect on("2027-01-09", "record acme-domain 2027-02-01")
       == "acme-domain: ignored 2027-02-01, which is before the known expiry 2028-02-01"
     expect output_of("history acme-domain") == """
       acme-domain expires 2028-02-01.
-      2027-01-08: renewed from 2027-02-01 to 2028-02-01
+      2027-01-08: renewed from 2027-02-01 to 2028-02-01, with nothing to charge back
       """
   })
 }
@@ -90,8 +90,14 @@ test "exports are imported, in any order and any number of times" with scenarios
       panel-license: now tracked, expires 2027-02-15
       """
     expect output_of("import hostwell hostwell-february.csv --dates dmy") == """
-      studio-hosting: renewed from 2027-01-20 to 2028-01-20
-      panel-license: renewed from 2027-02-15 to 2027-03-15
+      studio-hosting: renewed from 2027-01-20 to 2028-01-20, for 250.00
+        Acme Bakery: 83.34
+        Birch Dental: 83.33
+        Cedar Yoga: 83.33
+      panel-license: renewed from 2027-02-15 to 2027-03-15, for 10.00
+        Acme Bakery: 3.34
+        Birch Dental: 3.33
+        Cedar Yoga: 3.33
       """
 
     saved = read_file("ledger.json")
@@ -250,6 +256,38 @@ test "sent and answered refuse what they can't do in full" with scenarios {
       == refused("no draft to Dot is waiting to be sent")
     expect run_command("answered shop-plugin") == refused("shop-plugin has no expiry date yet")
     expect read_file("ledger.json") == saved
+  })
+}
+
+test "a renewal costs the listed price for each term, and a small shift costs nothing"
+    with scenarios {
+  in_example(() => {
+    _ = output_of("record cedar-domain 2027-08-15")
+    expect output_of("record cedar-domain 2029-08-15").ends_with("for 33.00\n  Cedar Yoga: 33.00")
+    expect output_of("record cedar-domain 2029-08-16").ends_with("with nothing to charge back")
+
+    write_file("sites.csv", "site,client,needs\n")
+    expect output_of("record cedar-domain 2030-08-16")
+      .ends_with("for 16.50, which no client shares")
+
+    edit_services("16.50", "90000000000000000")
+    expect run_command("record cedar-domain 2040-08-16")
+      == refused("the cost of cedar-domain is too large")
+  })
+}
+
+test "--paid overrides the price and the payer, and is never silently dropped" with scenarios {
+  in_example(() => {
+    expect run_command("record acme-domain 2027-01-30 --paid 20")
+      == refused("--paid needs a renewal, so record the previous expiry date first")
+    _ = output_of("record acme-domain 2027-01-30")
+    expect output_of("record acme-domain 2028-01-30 --paid 20").ends_with("Acme Bakery: 20.00")
+    expect run_command("record acme-domain 2028-01-30 --paid 20")
+      == refused("--paid needs a renewal, but 2028-01-30 isn't after 2028-01-30")
+    expect run_command("record acme-domain 2029-01-30 --paid -20").exit_code == 2
+
+    _ = output_of("record cedar-domain 2027-08-15")
+    expect output_of("record cedar-domain 2028-08-15 --paid 0").ends_with("nothing to charge back")
   })
 }
 

@@ -36,9 +36,7 @@ pub fn status(inventory: Inventory, ledger: Ledger, today: Date) -> Text {
 pub fn history(ledger: Ledger, service: Service) -> Text {
   track = ledger.track(service) else return "{service.name} has no expiry date yet.\n"
   var text = "{service.name} expires {track.expires}.\n"
-  for renewal in reverse track.renewals {
-    text.add("{renewal.seen_on}: renewed from {renewal.from} to {renewal.to}\n")
-  }
+  for renewal in reverse track.renewals { text.add("{renewal.seen_on}: {renewal.describe()}\n") }
 
   text
 }

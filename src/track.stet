@@ -2,11 +2,25 @@
 
 import json { Json }
 import time { Date }
+import ./bill { Bill }
 import ./chase { Chase }
 
-pub data Renewal { from: Date, to: Date, seen_on: Date }
+// The bill is made when the renewal is first seen, so later edits to the inventory don't change it.
+// It's none if the freelancer paid nothing.
+pub data Renewal { from: Date, to: Date, seen_on: Date, bill: Bill? = none }
+
+pub fn Renewal.describe(self) -> Text {
+  dates = "renewed from {@from} to {@to}"
+  bill = @bill else return "{dates}, with nothing to charge back"
+  if bill.shares.is_empty() { return "{dates}, for {bill.cost}, which no client shares" }
+
+  var text = "{dates}, for {bill.cost}"
+  for share in bill.shares { text.add("\n  {share.client}: {share.amount}") }
+  text
+}
 
 pub type Track {
+  pub readonly name: Text,
   pub readonly expires: Date,
   pub readonly renewals: List<Renewal> = [],
   pub chase: Chase? = none,
@@ -19,15 +33,16 @@ pub type Track {
 pub Track is Json
 
 // The first date only says where things stand. It isn't a renewal.
-pub fn Track.new(expires: Date) -> Track { Track { expires } }
+pub fn Track.new(name: Str, expires: Date) -> Track { Track { name, expires } }
 
 // Takes in an expiry date from the provider, and returns the renewal that it shows, if any.
-pub fn Track.observe(edit self, expires: Date, today: Date) -> Renewal? {
+pub fn Track.observe(edit self, expires: Date, today: Date, bill: Bill?) -> Renewal? {
   claim (result is not none) == (expires > old @expires)
   claim if result is some(renewal) {
     @expires == expires
       and renewal.from == old @expires
       and renewal.to == expires
+      and renewal.bill == bill
       and @renewals == old @renewals + [renewal]
       and @chase is none
   } else {
@@ -36,7 +51,7 @@ pub fn Track.observe(edit self, expires: Date, today: Date) -> Renewal? {
 
   if expires <= @expires { return none }
 
-  renewal = Renewal { from: @expires, to: expires, seen_on: today }
+  renewal = Renewal { from: @expires, to: expires, seen_on: today, bill }
   @renewals.push(renewal)
   @expires = expires
   @chase = none
