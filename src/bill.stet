@@ -10,6 +10,12 @@ pub data Share { client: Text, amount: Money, charged_on: Date? = none }
 // There are no shares if no client used the service, and then the cost is her own.
 pub type Bill { pub readonly cost: Money, pub readonly shares: List<Share> }
   claim @shares.is_empty() or @shares.sum(share => share.amount.units) == @cost.units
+  // Once a cost is divided, nothing changes who owes what.
+  claim every method {
+    @cost == old @cost and @shares.size == old @shares.size and every at, share in @shares {
+      share.client == (old @shares)[at].client and share.amount == (old @shares)[at].amount
+    }
+  }
 
 pub Bill is Json
 
@@ -39,6 +45,8 @@ pub fn Bill.new(cost: Money, clients: [Text]) -> Bill {
 
   Bill { cost, shares }
 }
+
+pub fn Bill.set_charged(edit self, share: Size, on: Date?) { @shares[share].charged_on = on }
 
 // How many terms were bought, if the expiry moved from one date to a later one. Under half a term
 // is none: that's a grace period or a change of time zone, and the real renewal is still to come

@@ -5,6 +5,7 @@ import io
 import system
 import time { Date }
 import zone
+import ./chargebacks
 import ./chase { Answer }
 import ./dates
 import ./drafts
@@ -37,6 +38,12 @@ type Command =
   | draft  // print the reminders that are due, in one message for each payer
   | sent(payers: List<Text>)  // note that you sent the latest drafts, or just those to these payers
   | answered(service: Text, AnswerOptions)  // note that the payer has answered
+  | owed  // list what you paid for and haven't charged back
+  | charged(client: Text, service: Text?, ChargeOptions)  // note that you charged a client back
+
+data ChargeOptions {
+  undo: Bool,  // put the latest day's charges back on the list
+}
 
 data RecordOptions {
   paid: Money?,  // what you paid for this renewal, if services.csv would get it wrong
@@ -84,6 +91,8 @@ fn run(options: Options) -> Text {
     :draft => desk.draft()
     :sent(payers) => desk.mark_sent(payers)
     :answered(name, said) => desk.note_answer(name, said.promised)
+    :owed => chargebacks.owed(storage.load_ledger(folder))
+    :charged(client, service, how) => desk.mark_charged(client, service, how.undo)
   }
 }
 
@@ -124,6 +133,16 @@ fn Desk.note_answer(self, name: Str, promised: Date?) -> Text {
   service = @inventory.service(name)
   storage.change_ledger(@folder, (edit ledger) => {
     follow_up.note_answer(edit ledger, @inventory, service, Answer { on: @today, promised })
+  })
+}
+
+fn Desk.mark_charged(self, client: Str, service: Text?, is_undo: Bool) -> Text {
+  storage.change_ledger(@folder, (edit ledger) => {
+    if is_undo {
+      return chargebacks.undo_charged(edit ledger, client, service)
+    }
+
+    chargebacks.mark_charged(edit ledger, client, service, @today)
   })
 }
 

@@ -291,6 +291,68 @@ test "--paid overrides the price and the payer, and is never silently dropped" w
   })
 }
 
+fn with_hosting_renewed(scene: fn()) {
+  in_example(() => {
+    _ = on("2027-01-06", "import hostwell hostwell-january.csv --dates dmy")
+    _ = on("2027-02-16", "import hostwell hostwell-february.csv --dates dmy")
+    scene()
+  })
+}
+
+test "a share is owed until it's charged back, and is charged once" with scenarios {
+  with_hosting_renewed(() => {
+    expect on("2027-02-17", "charged 'birch dental'") == """
+      Charged back to Birch Dental: 86.66
+        studio-hosting  2027-01-20 to 2028-01-20  83.33  1/3 of 250.00
+        panel-license   2027-02-15 to 2027-03-15   3.33  1/3 of 10.00
+      """
+    expect run_command("charged 'Birch Dental'")
+      == refused("there's nothing of that kind to charge to Birch Dental")
+    _ = output_of("charged 'Cedar Yoga' Studio-Hosting")
+    _ = output_of("import hostwell hostwell-february.csv --dates dmy")
+
+    expect output_of("owed") == """
+      Acme Bakery: 86.68
+        studio-hosting  2027-01-20 to 2028-01-20  83.34  1/3 of 250.00
+        panel-license   2027-02-15 to 2027-03-15   3.34  1/3 of 10.00
+
+      Cedar Yoga: 3.33
+        panel-license  2027-02-15 to 2027-03-15  3.33  1/3 of 10.00
+
+      Total to charge back: 90.01
+      """
+    expect output_of("history panel-license").contains("3.33, charged back on 2027-02-17")
+  })
+}
+
+test "later edits to the inventory don't change what's owed" with scenarios {
+  with_hosting_renewed(() => {
+    before = output_of("owed")
+    write_file("clients.csv", "client,email\n")
+    write_file("sites.csv", "site,client,needs\n")
+    write_file("services.csv", "service,kind,provider,paid_by,price,months\n")
+    expect output_of("owed") == before
+
+    for client in ["Acme Bakery", "Birch Dental", "Cedar Yoga"] {
+      _ = output_of("charged '{client}'")
+    }
+
+    expect output_of("owed") == "Nothing is left to charge back."
+  })
+}
+
+test "--undo takes back only the latest day's charges" with scenarios {
+  with_hosting_renewed(() => {
+    expect run_command("charged 'Cedar Yoga' --undo")
+      == refused("nothing of that kind was charged to Cedar Yoga")
+    _ = on("2027-02-17", "charged 'Cedar Yoga' studio-hosting")
+    before = output_of("owed")
+    _ = on("2027-02-18", "charged 'Cedar Yoga'")
+    expect output_of("charged 'Cedar Yoga' --undo").starts_with("Owed again by Cedar Yoga: 3.33\n")
+    expect output_of("owed") == before
+  })
+}
+
 test "a damaged ledger is never replaced" with scenarios {
   in_example(() => {
     write_file("ledger.json", `{"tracks":`)
@@ -307,12 +369,14 @@ table Concurrent | arguments: Str {
   draft          | "--today 2027-01-06 draft"
   sent           | "--today 2027-01-06 sent"
   answered       | "--today 2027-01-06 answered studio-hosting"
+  charged        | "--today 2027-01-06 charged 'Cedar Yoga'"
   record_new     | "--today 2027-01-06 record acme-domain 2027-02-01"
   renew          | "--today 2027-01-06 import hostwell hostwell-february.csv --dates dmy"
 }
 
 fn with_ledger(scene: fn()) {
   in_example(() => {
+    _ = on("2027-01-06", "record studio-hosting 2026-01-20")
     _ = on("2027-01-06", "record studio-hosting 2027-01-20")
     _ = on("2027-01-06", "draft")
     scene()

@@ -15,7 +15,11 @@ pub fn Renewal.describe(self) -> Text {
   if bill.shares.is_empty() { return "{dates}, for {bill.cost}, which no client shares" }
 
   var text = "{dates}, for {bill.cost}"
-  for share in bill.shares { text.add("\n  {share.client}: {share.amount}") }
+  for share in bill.shares {
+    text.add("\n  {share.client}: {share.amount}")
+    if share.charged_on is some(date) { text.add(", charged back on {date}") }
+  }
+
   text
 }
 
@@ -56,4 +60,11 @@ pub fn Track.observe(edit self, expires: Date, today: Date, bill: Bill?) -> Rene
   @expires = expires
   @chase = none
   renewal
+}
+
+pub fn Track.set_charged(edit self, renewal: Size, share: Size, on: Date?) {
+  claim @expires == old @expires and @renewals.size == old @renewals.size
+
+  edit bill = @renewals[renewal].bill else panic("only a renewal with a bill has shares")
+  bill.set_charged(share, on)
 }
