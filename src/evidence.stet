@@ -58,6 +58,25 @@ fn enter_one(
   "ignored {expires}, which is before the known expiry {track.expires}"
 }
 
+// Takes back the latest date. Without this, one that was wrongly far ahead would silence the
+// service's reminders for good, since earlier dates are ignored.
+pub fn retract(edit ledger: Ledger, service: Service) -> Text {
+  edit track = ledger.tracks.get(key_of(service))
+    else fail Problem { message: "{service.name} has no expiry date yet" }
+  wrong = track.expires
+
+  if track.renewals.is_empty() {
+    ledger.tracks.retain((key, _) => key != key_of(service))
+    return "{service.name}: took back {wrong}, and has no expiry date now\n"
+  }
+
+  renewal = track.retract() else fail Problem {
+    message: "the renewal to {wrong} was charged back, so use `charged CLIENT {service.name} --undo` first",
+  }
+
+  "{service.name}: took back {wrong} and anything owed for it, and expires {renewal.from}\n"
+}
+
 // What it cost the freelancer to move the expiry date, going by services.csv.
 fn usual_cost(service: Service, from: Date, to: Date) -> Money {
   if service.payer != :me { return 0 }

@@ -35,6 +35,7 @@ type Command =
   | import_(provider: Text, file: cli.File, ImportOptions)  // read a provider's CSV export
   // enter an expiry date that the provider shows
   | record(service: Text, expires: Date, RecordOptions)
+  | retract(service: Text)  // take back the latest expiry date, if it was wrong
   | draft  // print the reminders that are due, in one message for each payer
   | sent(payers: List<Text>)  // note that you sent the latest drafts, or just those to these payers
   | answered(service: Text, AnswerOptions)  // note that the payer has answered
@@ -88,6 +89,7 @@ fn run(options: Options) -> Text {
     :record(name, expires, extra) => {
       desk.enter([Evidence { service: inventory.find_service(name), expires, paid: extra.paid }])
     }
+    :retract(name) => desk.retract(name)
     :draft => desk.draft()
     :sent(payers) => desk.mark_sent(payers)
     :answered(name, said) => desk.note_answer(name, said.promised)
@@ -113,6 +115,11 @@ fn Desk.enter(self, found: [Evidence]) -> Text {
     @folder,
     (edit ledger) => evidence.enter(edit ledger, @inventory, found, @today),
   )
+}
+
+fn Desk.retract(self, name: Str) -> Text {
+  service = @inventory.service(name)
+  storage.change_ledger(@folder, (edit ledger) => evidence.retract(edit ledger, service))
 }
 
 fn Desk.draft(self) -> Text {

@@ -353,6 +353,31 @@ test "--undo takes back only the latest day's charges" with scenarios {
   })
 }
 
+test "retracting a wrong date brings the reminders back, and drops its bill" with scenarios {
+  in_example(() => {
+    _ = output_of("record cedar-domain 2027-01-10")
+    _ = output_of("record cedar-domain 2208-01-10")
+    expect subjects_on("2027-01-06") == ""
+    expect output_of("retract cedar-domain")
+      == "cedar-domain: took back 2208-01-10 and anything owed for it, and expires 2027-01-10"
+    expect subjects_on("2027-01-06") == "Urgent"
+    expect output_of("owed") == "Nothing is left to charge back."
+
+    expect output_of("retract cedar-domain")
+      == "cedar-domain: took back 2027-01-10, and has no expiry date now"
+    expect run_command("retract cedar-domain") == refused("cedar-domain has no expiry date yet")
+  })
+}
+
+test "a renewal that was charged back can't be retracted, and so charged again" with scenarios {
+  with_hosting_renewed(() => {
+    _ = output_of("charged 'Cedar Yoga'")
+    expect run_command("retract studio-hosting") == refused(
+      "the renewal to 2028-01-20 was charged back, so use `charged CLIENT studio-hosting --undo` first"
+    )
+  })
+}
+
 test "a damaged ledger is never replaced" with scenarios {
   in_example(() => {
     write_file("ledger.json", `{"tracks":`)
@@ -370,6 +395,7 @@ table Concurrent | arguments: Str {
   sent           | "--today 2027-01-06 sent"
   answered       | "--today 2027-01-06 answered studio-hosting"
   charged        | "--today 2027-01-06 charged 'Cedar Yoga'"
+  retract        | "--today 2027-01-06 retract studio-hosting"
   record_new     | "--today 2027-01-06 record acme-domain 2027-02-01"
   renew          | "--today 2027-01-06 import hostwell hostwell-february.csv --dates dmy"
 }

@@ -33,6 +33,8 @@ pub type Track {
   claim every renewal in @renewals { renewal.from < renewal.to }
   claim every at in 1..@renewals.size { @renewals[at - 1].to == @renewals[at].from }
   claim if @renewals.last() is some(latest) { latest.to == @expires }
+  // Only `observe` can move the expiry date forward.
+  claim every method except [observe] { @expires <= old @expires }
 
 pub Track is Json
 
@@ -58,6 +60,27 @@ pub fn Track.observe(edit self, expires: Date, today: Date, bill: Bill?) -> Rene
   renewal = Renewal { from: @expires, to: expires, seen_on: today, bill }
   @renewals.push(renewal)
   @expires = expires
+  @chase = none
+  renewal
+}
+
+pub fn Renewal.is_charged(self) -> Bool {
+  @bill is some(bill) and bill.shares.any(share => share.charged_on is not none)
+}
+
+// Takes back the latest renewal, unless there's none or a client has been charged for it.
+pub fn Track.retract(edit self) -> Renewal? {
+  claim (result is not none) == ((old @renewals).last() is some(latest) and not latest.is_charged())
+  claim if result is some(renewal) {
+    old @renewals == @renewals + [renewal] and @expires == renewal.from
+  } else {
+    identical(self, old self)
+  }
+
+  if (try @renewals.last()).is_charged() { return none }
+
+  renewal = try @renewals.pop()
+  @expires = renewal.from
   @chase = none
   renewal
 }
