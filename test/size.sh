@@ -1,0 +1,44 @@
+#!/bin/sh
+# Runs each command on 3,000 sites, a hundred times what the spec speaks of. They all share a host.
+set -eu
+
+awk 'BEGIN {
+  print "client,email" > "clients.csv"
+  print "site,client,needs" > "sites.csv"
+  print "service,kind,provider,paid_by,price,months,needs" > "services.csv"
+  print "host,hosting,P,me,1000.01,12," > "services.csv"
+  print "name,expires\nhost,2027-01-10" > "first.csv"
+  print "name,expires\nhost,2028-01-10" > "second.csv"
+  for (n = 0; n < 3000; n++) {
+    client = "client" int(n / 3)
+    if (n % 3 == 0) print client "," client "@example.com" > "clients.csv"
+    print "site" n "," client ",domain" n ";plugin" n > "sites.csv"
+    print "domain" n ",domain,P," client ",12,12," > "services.csv"
+    print "plugin" n ",license,P,me,10,12,host" > "services.csv"
+    print "domain" n ",2027-01-20\nplugin" n ",2027-01-25" > "first.csv"
+    print "domain" n ",2028-01-20\nplugin" n ",2028-01-25" > "second.csv"
+  }
+}'
+
+run() { "$PROGRAM" --today 2027-01-06 "$@" > output; }
+start=$(date +%s)
+
+run import P first.csv
+run status
+[ "$(wc -l < output)" -eq 6002 ]
+run impact host
+grep -q 'take down 3,*000 sites' output
+run draft
+[ "$(grep -c '^To: ' output)" -eq 1001 ]
+run sent
+run answered domain7
+run import P second.csv
+run owed
+grep -qx 'Total to charge back: 31000.01' output
+run charged client0
+grep -qx 'Charged back to client0: 31.01' output
+run history host
+run retract plugin9
+run record plugin9 2028-01-25 --paid 11
+
+echo "3,000 sites took $(( $(date +%s) - start )) s"
