@@ -41,7 +41,7 @@ pub fn owed(ledger: Ledger) -> Text {
 pub fn mark_charged(edit ledger: Ledger, client: Str, service: Text?, today: Date) -> Text {
   open = lines_of(ledger, client, service).filter(line => line.share.charged_on is none)
   if open.is_empty() {
-    fail Problem { message: "there's nothing of that kind to charge to {client}" }
+    fail Problem { message: "{client} owes nothing{for_service(service)}" }
   }
 
   set_charged(edit ledger, open, today)
@@ -52,12 +52,14 @@ pub fn mark_charged(edit ledger: Ledger, client: Str, service: Text?, today: Dat
 pub fn undo_charged(edit ledger: Ledger, client: Str, service: Text?) -> Text {
   lines = lines_of(ledger, client, service)
   latest = lines.filter_map(line => line.share.charged_on).max()
-    else fail Problem { message: "nothing of that kind was charged to {client}" }
+    else fail Problem { message: "{client} wasn't charged{for_service(service)}" }
   marked = lines.filter(line => line.share.charged_on == latest)
 
   set_charged(edit ledger, marked, none)
   "Owed again by {marked[0].share.client}: {total(marked)}\n{itemize(ledger, marked)}"
 }
+
+fn for_service(service: Text?) -> Text { service.map(name => " for {name}") else "" }
 
 fn client_key(line: Line) -> Text { unicode.name_key(line.share.client) }
 

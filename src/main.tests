@@ -83,7 +83,7 @@ test "status puts unknown dates first, and then the soonest" with scenarios {
   })
 }
 
-test "exports are imported, in any order and any number of times" with scenarios {
+test "an export that's old or repeated changes nothing" with scenarios {
   in_example(() => {
     expect output_of("import hostwell hostwell-january.csv --dates dmy") == """
       studio-hosting: now tracked, expires 2027-01-20
@@ -223,6 +223,13 @@ test "a promise doesn't close a renewal, and a later expiry date does" with scen
   })
 }
 
+test "an answer with no promise is recalled in the next reminder" with scenarios {
+  with_notice_sent(() => {
+    _ = on("2027-01-01", "answered acme-domain")
+    expect on("2027-01-16", "draft").contains("The last reminder was answered, but")
+  })
+}
+
 test "a missed promise counts as no answer" with scenarios {
   with_notice_sent(() => {
     _ = on("2027-01-01", "answered acme-domain --promised 2027-01-09")
@@ -306,9 +313,10 @@ test "a share is owed until it's charged back, and is charged once" with scenari
         studio-hosting  2027-01-20 to 2028-01-20  83.33  1/3 of 250.00
         panel-license   2027-02-15 to 2027-03-15   3.33  1/3 of 10.00
       """
-    expect run_command("charged 'Birch Dental'")
-      == refused("there's nothing of that kind to charge to Birch Dental")
+    expect run_command("charged 'Birch Dental'") == refused("Birch Dental owes nothing")
     _ = output_of("charged 'Cedar Yoga' Studio-Hosting")
+    expect run_command("charged 'Cedar Yoga' studio-hosting")
+      == refused("Cedar Yoga owes nothing for studio-hosting")
     _ = output_of("import hostwell hostwell-february.csv --dates dmy")
 
     expect output_of("owed") == """
@@ -343,8 +351,7 @@ test "later edits to the inventory don't change what's owed" with scenarios {
 
 test "--undo takes back only the latest day's charges" with scenarios {
   with_hosting_renewed(() => {
-    expect run_command("charged 'Cedar Yoga' --undo")
-      == refused("nothing of that kind was charged to Cedar Yoga")
+    expect run_command("charged 'Cedar Yoga' --undo") == refused("Cedar Yoga wasn't charged")
     _ = on("2027-02-17", "charged 'Cedar Yoga' studio-hosting")
     before = output_of("owed")
     _ = on("2027-02-18", "charged 'Cedar Yoga'")

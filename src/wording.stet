@@ -64,7 +64,7 @@ fn recap(chase: Chase) -> Text? {
 
   sent = try chase.sent
   if sent.is_answered {
-    return "Thanks for your answer. I haven't seen a later expiry date yet."
+    return "The last reminder was answered, but I haven't seen a later expiry date yet."
   }
 
   "The reminder of {sent.on} hasn't been answered."
