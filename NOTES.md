@@ -20,3 +20,21 @@
 5. What I paid stays on my list until I say that I've charged it back.
 6. A lapse shows every site that it would take down, however indirectly, and no others.
 7. A crash, a bad file or a second run never damages what the program remembers.
+
+## Other rules
+- Names are matched without regard to case. A service's history goes by its name, so renaming one
+  starts it afresh. What's owed under the old name stays on the list.
+- A line of an export only counts for a service of the provider that was named. Other lines, and
+  that provider's services with no line, are reported and left alone.
+- An export is refused whole if a tracked service's date can't be read, or if two of its lines
+  disagree about one. A time of day and its zone are dropped.
+- A service still works on its expiry date, and has expired on the day after.
+- A reminder is dated by its draft, and `sent` records the latest draft. One that's dated after
+  today can't be marked as sent, and doesn't count if it was.
+- When a service's payer changes, its reminders start afresh.
+- An answer covers the reminders sent before it, and replaces any earlier promise.
+- Amounts are all in one currency, with a point and no commas. Odd cents go to the clients who come
+  first in clients.csv.
+- A first term counts once at least half of it was added, and further terms only if they're whole.
+- If no client's site depends on a service, its cost is the freelancer's own.
+- `charged CLIENT` marks all that the client owes at that moment, and prints it.
