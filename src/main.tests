@@ -395,6 +395,16 @@ test "a damaged ledger is never replaced" with scenarios {
   })
 }
 
+test "a ledger whose shares or dates don't add up is refused" with scenarios {
+  with_hosting_renewed(() => {
+    saved = read_file("ledger.json") else panic("the imports saved it")
+    (before, after) =
+      each(("83.34", "83.35"), (`"expires": "2028-01-20"`, `"expires": "2029-01-20"`))
+    write_file("ledger.json", saved.replace(before, after))
+    expect run_command("owed").stderr.starts_with("renewals: ledger.json can't be read")
+  })
+}
+
 // The commands that change the ledger, and one that reads it.
 table Concurrent | arguments: Str {
   status         | "--today 2027-01-06 status"

@@ -64,13 +64,21 @@ pub fn Track.observe(edit self, expires: Date, today: Date, bill: Bill?) -> Rene
   renewal
 }
 
-pub fn Renewal.is_charged(self) -> Bool {
+spec fn is_uncharged(renewal: Renewal) -> Bool {
+  if renewal.bill is some(bill) {
+    every share in bill.shares { share.charged_on is none }
+  } else {
+    true
+  }
+}
+
+fn Renewal.is_charged(self) -> Bool {
   @bill is some(bill) and bill.shares.any(share => share.charged_on is not none)
 }
 
 // Takes back the latest renewal, unless there's none or a client has been charged for it.
 pub fn Track.retract(edit self) -> Renewal? {
-  claim (result is not none) == ((old @renewals).last() is some(latest) and not latest.is_charged())
+  claim (result is not none) == ((old @renewals).last() is some(latest) and is_uncharged(latest))
   claim if result is some(renewal) {
     old @renewals == @renewals + [renewal] and @expires == renewal.from
   } else {
@@ -85,8 +93,16 @@ pub fn Track.retract(edit self) -> Renewal? {
   renewal
 }
 
+spec fn has_same_debts(now: Bill?, before: Bill?) -> Bool {
+  was = before else return now is none
+  now is some(bill) and bill.shares.size == was.shares.size and every at, share in bill.shares {
+    share.client == was.shares[at].client and share.amount == was.shares[at].amount
+  }
+}
+
 pub fn Track.set_charged(edit self, renewal: Size, share: Size, on: Date?) {
   claim @expires == old @expires and @renewals.size == old @renewals.size
+  claim every at, now in @renewals { has_same_debts(now.bill, (old @renewals)[at].bill) }
 
   edit bill = @renewals[renewal].bill else panic("only a renewal with a bill has shares")
   bill.set_charged(share, on)
