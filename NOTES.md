@@ -10,6 +10,8 @@
 - **What did a renewal cost?** Exports seldom say. We take the listed price for each whole term that
   was added, unless the evidence gives the amount. That is too much if a service lapsed for a whole
   term or more and was then started afresh, so the amount is printed when it's recorded.
+- **Is half a term a renewal to charge for?** We say yes, at the full price. So if a provider adds
+  half a term twice, both are billed, and `retract` and `record --paid` have to put that right.
 
 ## Rules that must always hold
 1. Only a later expiry date closes a renewal. A promise, an old export or a repeated one never does.
@@ -35,6 +37,7 @@
 - An answer covers the reminders sent before it, and replaces any earlier promise.
 - Amounts are all in one currency, with a point and no commas. Odd cents go to the clients who come
   first in clients.csv.
-- A first term counts once at least half of it was added, and further terms only if they're whole.
+- A first term counts once at least half of it was added, and further terms only if they're whole,
+  to within a week. A month is taken at its average length, so half a year is 183 days.
 - If no client's site depends on a service, its cost is the freelancer's own.
 - `charged CLIENT` marks all that the client owes at that moment, and prints it.

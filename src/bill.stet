@@ -48,11 +48,32 @@ pub fn Bill.new(cost: Money, clients: [Text]) -> Bill {
 
 pub fn Bill.set_charged(edit self, share: Size, on: Date?) { @shares[share].charged_on = on }
 
+// The calendar repeats every 400 years, which gives the length of an average month.
+const months_in_cycle = 4800
+const days_in_cycle = 146_097
+
+// Months differ in length, so terms that are this many days short still count as whole.
+const slack_days = 7
+
 // How many terms were bought, if the expiry moved from one date to a later one. Under half a term
 // is none: that's a grace period or a change of time zone, and the real renewal is still to come
 // or was charged already.
 pub fn terms_bought(from: Date, to: Date, term: Months) -> Int {
-  // Four years have 48 months and 1,461 days. This rounds to the nearest month.
-  months = (time.days_between(from, to) * 48 + 730) / 1461
-  if 2 * months < term { 0 } else { max(months / term, 1) }
+  spec added = time.days_between(from, to)
+
+  // No client pays for time that wasn't added.
+  claim result >= 0
+  claim if result >= 1 { 2 * added > 30 * term }
+  claim if result >= 2 { added + 7 >= 30 * term * result }
+
+  // The freelancer isn't left with the cost of half a first term, or of any whole one.
+  claim if 2 * added >= 31 * term { result >= 1 }
+  claim added < 31 * term * (result + 1)
+
+  days = time.days_between(from, to)
+  half_months = 2 * days * months_in_cycle / days_in_cycle
+  if half_months < term { return 0 }
+
+  months = (days + slack_days) * months_in_cycle / days_in_cycle
+  max(months / term, 1)
 }

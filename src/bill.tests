@@ -26,6 +26,26 @@ test "a part of a term is paid for only if it's the first, and at least half" {
   expect terms_after_january("2028-09-30", 12) == 1
 }
 
+test "half a term is counted in days, and isn't rounded up to a month" {
+  expect terms_after_january("2027-02-16", 2) == 0
+  expect terms_after_january("2027-08-01", 12) == 0  // 182 days
+  expect terms_after_january("2027-08-02", 12) == 1
+}
+
+test "a further term may be a week short, and no more" {
+  expect terms_after_january("2027-03-18", 1) == 1  // 46 days
+  expect terms_after_january("2029-01-24", 12) == 2
+  expect terms_after_january("2029-01-23", 12) == 1
+}
+
+type Day = Int where 1 <= it <= 364
+
+test "a year that arrives in two parts is paid for once" (from: Date, first_part: Day) {
+  middle = from.plus_days(first_part) else return
+  to = from.plus_days(365) else return
+  expect terms_bought(from, middle, 12) + terms_bought(middle, to, 12) == 1
+}
+
 type Few = Int where 1 <= it <= 120
 
 test "whole terms are counted exactly from any date" (from: Date, term: Few, terms: Few) {

@@ -283,6 +283,15 @@ test "a renewal costs the listed price for each term, and a small shift costs no
   })
 }
 
+test "an extension of under half a term, and then the rest of it, are billed once" with scenarios {
+  in_example(() => {
+    _ = output_of("record cedar-domain 2027-01-01")
+    expect output_of("record cedar-domain 2027-06-18").ends_with("with nothing to charge back")
+    _ = output_of("record cedar-domain 2028-01-01")
+    expect output_of("owed").ends_with("Total to charge back: 16.50")
+  })
+}
+
 test "--paid overrides the price and the payer, and is never silently dropped" with scenarios {
   in_example(() => {
     expect run_command("record acme-domain 2027-01-30 --paid 20")
