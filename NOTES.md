@@ -26,6 +26,8 @@
 ## Other rules
 - Names are matched without regard to case. A service's history goes by its name, so renaming one
   starts it afresh. What's owed under the old name stays on the list.
+- In the three CSV files, a column with an unknown heading is refused, and so is text under no
+  heading, since either could hide a dependency.
 - A line of an export only counts for a service of the provider that was named. Other lines, and
   that provider's services with no line, are reported and left alone.
 - An export is refused whole if a tracked service's date can't be read, or if two of its lines

@@ -27,6 +27,15 @@ test "a spreadsheet's way of saving is accepted" {
   expect parse(saved, services, sites).clients == parse(clients, services, sites).clients
 }
 
+test "a dependency under no heading, or a repeated one, isn't silently dropped" {
+  unheaded = "site,client,needs,,\na.example,Ann,web,"
+  expect refusal(clients, services, "{unheaded},") == "accepted"
+  expect refusal(clients, services, unheaded + each("dns,", ",dns"))
+    == "sites.csv: line 2: a column with no heading has something in it"
+  expect refusal(clients, services, "site,client,needs,Needs\na.example,Ann,web,dns")
+    == "sites.csv: two columns have the same name, on line 1"
+}
+
 test "a mistake in a service is refused with its line" {
   expect service_refusal("WEB,hosting,X,me,1,1,") == "WEB is listed twice"
   expect service_refusal("x,mail,H,me,1,1,") == "kind must be domain, hosting or license"

@@ -26,7 +26,12 @@ fn read_rows(file: Str, text: Str) -> Sheet {
     if reader.row.all(cell => cell.is_blank()) { continue }
 
     var cells = Map<Text, Text>()
-    for at, column in reader.names { cells[column] = unicode.trim(reader.row[at]) }
+    for at, column in reader.names {
+      // Several columns may have no heading, and a blank cell mustn't hide another's text.
+      cell = unicode.trim(reader.row[at])
+      if not cell.is_empty() { cells[column] = cell }
+    }
+
     rows.push(Row { file, line: reader.line, cells })
   }
 
@@ -45,6 +50,11 @@ pub fn Sheet.check_columns(self, required: [Str], optional: [Str] = []) {
     if not column.is_empty() and not required.has(column) and not optional.has(column) {
       fail Problem { message: "{@file}: unknown column {column}" }
     }
+  }
+
+  // A spreadsheet often saves empty columns after the last heading, and those do no harm.
+  if @rows.first_where(row => row.cells.has("")) is some(row) {
+    fail row.problem("a column with no heading has something in it")
   }
 }
 
