@@ -1,0 +1,147 @@
+// A slow, plain model of the rules in README.md and NOTES.md. It mustn't call the program's code,
+// or one slip would change both. Everything goes by name, and names are in lower case.
+import time { Date }
+
+pub data Service { name: Text, payer: Text, cents: Int, months: Int, needs: List<Text> }
+pub data Site { name: Text, client: Text, needs: List<Text> }
+
+data Debt { client: Text, cents: Int, charged_on: Date? = none }
+data Renewal { from: Date, to: Date, cents: Int, debts: List<Debt> }
+data Known { expires: Date, renewals: List<Renewal> = [] }
+
+pub type Model {
+  pub today: Date,
+  pub clients: List<Text>,
+  pub services: List<Service> = [],
+  pub sites: List<Site> = [],
+  known: Map<Text, Known> = Map(),
+}
+
+pub fn Model.new(today: Date, clients: [Text]) -> Model { Model { today, clients } }
+
+pub fn cents_text(cents: Int) -> Text { "{cents / 100}.{(cents % 100).zero_pad(2)}" }
+
+pub fn Model.expires(self, service: Str) -> Date? { @known.get(service)?.expires }
+
+// Lets the outage spread, one step at a time.
+pub fn Model.sites_down(self, lapsed: Str) -> List<Site> {
+  var down = Set<Text>()
+  _ = down.add(lapsed)
+  for _ in @services {
+    for service in @services {
+      if service.needs.any(needed => down.has(needed)) { _ = down.add(service.name) }
+    }
+  }
+
+  @sites.filter(site => site.needs.any(needed => down.has(needed)))
+}
+
+// `terms` is how many terms the caller added to make `expires`. Each command of the model returns
+// false if the program has to refuse it.
+pub fn Model.record(edit self, service: Service, expires: Date, terms: Int, paid: Int?) -> Bool {
+  from = @expires(service.name) else {
+    if paid is none { @known[service.name] = Known { expires } }
+    return paid is none
+  }
+
+  if expires <= from { return paid is none }
+
+  cents = paid else if service.payer == "me" { terms * service.cents } else { 0 }
+  down = @sites_down(service.name)
+  payers = @clients.filter(client => {
+    client == service.payer or (service.payer == "me" and down.any(site => site.client == client))
+  })
+
+  // Each in turn pays their part of what's left, rounded up.
+  var debts = List<Debt>(), left = cents
+  for at, client in payers {
+    share = left.ceil_div(payers.size - at)
+    if share > 0 { debts.push(Debt { client, cents: share }) }
+    left -= share
+  }
+
+  renewals = @known[service.name].renewals + [Renewal { from, to: expires, cents, debts }]
+  @known[service.name] = Known { expires, renewals }
+  true
+}
+
+pub fn Model.retract(edit self, service: Str) -> Bool {
+  var renewals = copy (@known.get(service) else return false).renewals
+  latest = renewals.pop() else {
+    @known.retain((name, _) => name != service)
+    return true
+  }
+
+  if latest.debts.any(debt => debt.charged_on is not none) { return false }
+  @known[service] = Known { expires: latest.from, renewals }
+  true
+}
+
+// Changes each of a client's marks that equals `was`, and returns the total of those shares.
+fn Model.remark(edit self, client: Str, service: Text?, was: Date?, now: Date?) -> Int {
+  var total = 0
+  for name, edit known in @known {
+    for edit renewal in known.renewals {
+      for edit debt in renewal.debts {
+        if debt.client == client and (service else name) == name and debt.charged_on == was {
+          debt.charged_on = now
+          total += debt.cents
+        }
+      }
+    }
+  }
+
+  total
+}
+
+// This and `undo` return the amount, which is 0 if the program has to refuse.
+pub fn Model.charge(edit self, client: Str, service: Text?) -> Int {
+  @remark(client, service, none, @today)
+}
+
+pub fn Model.undo(edit self, client: Str, service: Text?) -> Int {
+  var days = List<Date>()
+  for name, known in @known {
+    for debt in known.renewals.flat_map(renewal => renewal.debts) {
+      if debt.client == client and (service else name) == name and debt.charged_on is some(day) {
+        days.push(day)
+      }
+    }
+  }
+
+  @remark(client, service, days.max() else return 0, none)
+}
+
+// The lines that `owed` prints for these clients, without the notes such as "1/3 of 10.00".
+pub fn Model.owed(self, everyone: [Text]) -> List<Text> {
+  var lines = List<Text>(), total = 0
+  for client in everyone.sorted() {
+    var items = List<Text>(), subtotal = 0
+    for name, known in @known {
+      for renewal in known.renewals {
+        for debt in renewal.debts.filter(
+          debt => debt.client == client and debt.charged_on is none
+        ) {
+          items.push("{name} {renewal.from} to {renewal.to} {cents_text(debt.cents)}")
+          subtotal += debt.cents
+        }
+      }
+    }
+
+    if subtotal > 0 { lines += ["{client}: {cents_text(subtotal)}"] + items }
+    total += subtotal
+  }
+
+  if total == 0 { return ["nothing is left to charge back."] }
+  lines + ["total to charge back: {cents_text(total)}"]
+}
+
+// The first six columns of `status`.
+pub fn Model.status(self) -> List<Text> {
+  @services
+    .sorted_by(service => @expires(service.name)?.day_number() else Int.min_value())
+    .map(service => {
+      when = @expires(service.name).map(date => "{date} {time.days_between(@today, date)}")
+      "{service.name} hosting {service.payer} {when else "unknown"} {@sites_down(service.name).size}"
+    })
+}
