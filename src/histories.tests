@@ -138,15 +138,103 @@ fn History.impact(edit self) {
   expect sites == @model.sites_down(name).map(site => "{site.name} ({site.client})")
 }
 
-fn History.take_step(edit self) {
-  match @rng.below(10) {
-    0 | 1 => @model.today = later(@model.today, @pick([-3, 1, 2, 6, 7, 8]))
-    2 | 3 => @record()
-    4 => @import_export()
-    5 => @retract()
-    6 | 7 => @charge(false)
-    8 => @charge(true)
-    else => @impact()
+const telling: List<Text> = ["to: ", "subject: ", "* ", "a lapse ", "no expiry date "]
+
+fn History.draft(edit self) {
+  lines = @run("draft")
+  expect lines.filter(line => telling.any(start => line.starts_with(start))) == @model.draft()
+
+  // No line at all of a client's message names another client, or one of their sites.
+  for message in lines.split_where(line => line.starts_with("---")) {
+    reader = message[0].trim_prefix("to: ").trim_suffix("@mail.example")
+    if not client_names.has(reader) { continue }
+
+    text = message.join("\n")
+    expect client_names.all(client => client == reader or not text.contains(client))
+    expect @model.sites.all(site => site.client == reader or not text.contains(site.name))
+  }
+}
+
+fn History.mark_sent(edit self) {
+  payers = List.filled_by(@pick([0, 0, 0, 1, 1, 2]), _ => @pick(@model.services).payer)
+  marked = @model.mark_sent(payers)
+  names = payers.map(payer => @any_case(payer)).join(" ")
+  expect @run("sent {names}", not marked.is_empty()) == marked
+}
+
+fn History.answer(edit self) {
+  service = @pick(@model.services)
+  promised: Date? = if @one_in(2) { later(@model.today, @rng.below(14) - 2) } else { none }
+  option = promised.map(date => "--promised {date}") else ""
+  is_accepted = @model.answer(service, promised)
+  _ = @run("answered {@any_case(service.name)} {option}", is_accepted)
+}
+
+// Time may also go back, as it does after a look ahead with --today.
+fn History.wait(edit self) {
+  if @one_in(8) and @model.expires(@pick(@model.services).name) is some(expires) {
+    @model.today = later(expires, -@rng.below(33))
+  } else {
+    @model.today = later(@model.today, @pick([-3, 1, 2, 6, 7, 7, 8]))
+  }
+}
+
+type Step = wait | record | import_export | retract | charge | undo | impact | draft | sent | answer
+
+// Renewals end reminders, so each kind of history does little of what the other is about.
+const money_steps: List<Step> = [
+  :record,
+  :record,
+  :record,
+  :import_export,
+  :retract,
+  :charge,
+  :charge,
+  :charge,
+  :undo,
+  :undo,
+  :wait,
+  :wait,
+  :impact,
+  :draft,
+  :sent,
+  :answer,
+]
+
+const reminder_steps: List<Step> = [
+  :wait,
+  :wait,
+  :wait,
+  :wait,
+  :wait,
+  :draft,
+  :draft,
+  :draft,
+  :draft,
+  :draft,
+  :sent,
+  :sent,
+  :sent,
+  :sent,
+  :answer,
+  :answer,
+  :answer,
+  :record,
+  :retract,
+]
+
+fn History.take_step(edit self, step: Step) {
+  match step {
+    :wait => @wait()
+    :record => @record()
+    :import_export => @import_export()
+    :retract => @retract()
+    :charge => @charge(false)
+    :undo => @charge(true)
+    :impact => @impact()
+    :draft => @draft()
+    :sent => @mark_sent()
+    :answer => @answer()
   }
 }
 
@@ -158,19 +246,24 @@ fn History.compare_reports(edit self) {
   expect status == @model.status()
 }
 
-fn run_history(seed: u64, steps: Int) {
+fn run_history(seed: u64, steps: [Step]) {
   today = Date.of(2027, 1, 6) else panic("that's a date")
   var history = History { model: Model(today, client_names), rng: random.new(seed) }
   history.model.services = service_names.map(name => history.new_service(name))
   history.model.sites = List.filled_by(site_count, number => history.new_site(number))
   history.write_inventory()
+  for _ in 0..2 { history.import_export() }
 
-  for _ in 0..steps {
-    history.take_step()
+  for _ in 0..60 {
+    history.take_step(history.pick(steps))
     history.compare_reports()
   }
 }
 
-test "a history on any inventory agrees with the model" (seed: u64) with scenarios {
-  scenarios.run(main.main, autostart: false, () => run_history(seed, 60))
+test "renewals and charges on any inventory agree with the model" (seed: u64) with scenarios {
+  scenarios.run(main.main, autostart: false, () => run_history(seed, money_steps))
+}
+
+test "reminders on any inventory agree with the model" (seed: u64) with scenarios {
+  scenarios.run(main.main, autostart: false, () => run_history(seed, reminder_steps))
 }

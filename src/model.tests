@@ -7,7 +7,20 @@ pub data Site { name: Text, client: Text, needs: List<Text> }
 
 data Debt { client: Text, cents: Int, charged_on: Date? = none }
 data Renewal { from: Date, to: Date, cents: Int, debts: List<Debt> }
-data Known { expires: Date, renewals: List<Renewal> = [] }
+data Known { expires: Date, renewals: List<Renewal> = [], talk: Talk? = none }
+
+// What was said to one payer about one expiry date. Levels are 1 to 5.
+data Said { level: Int, on: Date }
+
+data Talk {
+  payer: Text,
+  drafted: Said? = none,
+  sent: Said? = none,
+  is_answered: Bool = false,
+  promised: Date? = none,
+}
+
+const level_names: List<Text> = ["", "notice", "reminder", "urgent", "last call", "expired"]
 
 pub type Model {
   pub today: Date,
@@ -144,4 +157,107 @@ pub fn Model.status(self) -> List<Text> {
       when = @expires(service.name).map(date => "{date} {time.days_between(@today, date)}")
       "{service.name} hosting {service.payer} {when else "unknown"} {@sites_down(service.name).size}"
     })
+}
+
+fn Model.talk(self, service: Service) -> Talk {
+  if @known[service.name].talk is some(talk) and talk.payer == service.payer { return talk }
+  Talk { payer: service.payer }
+}
+
+fn Model.days_left(self, service: Service) -> Int {
+  time.days_between(@today, @known[service.name].expires)
+}
+
+// Returns 0 if no reminder is due.
+fn Model.level_due(self, service: Service) -> Int {
+  if not @known.has(service.name) { return 0 }
+  days_left = @days_left(service)
+  if days_left > 30 or days_left > 7 * service.months { return 0 }
+
+  by_date = [30, 14, 7, 2, -1].count(days => days_left <= days)
+  talk = @talk(service)
+  sent = talk.sent else return by_date
+  if sent.on > @today { return by_date }
+  if time.days_between(sent.on, @today) < 7 {
+    return if by_date > sent.level { by_date } else { 0 }
+  }
+
+  is_silent = not talk.is_answered or (talk.promised is some(day) and day < @today)
+  if is_silent { return max(by_date, min(sent.level + 1, 3)) }
+  if by_date > sent.level or by_date >= 3 { by_date } else { 0 }
+}
+
+// The lines of `draft` that say who is told what.
+pub fn Model.draft(edit self) -> List<Text> {
+  for _, edit known in @known {
+    if edit known.talk is some(talk) { talk.drafted = none }
+  }
+
+  var due = @services.filter(service => @level_due(service) > 0)
+  due.sort_by(service => (-@level_due(service), @days_left(service)))
+
+  var lines = List<Text>()
+  for payer in Set.of(due.map(service => service.payer)) {
+    lines += @message(payer, due.filter(service => service.payer == payer))
+  }
+
+  for service in due {
+    drafted = Said { level: @level_due(service), on: @today }
+    @known[service.name].talk = Talk { ..@talk(service), drafted }
+  }
+
+  undated = @services.map(service => service.name).filter(name => not @known.has(name))
+  if not undated.is_empty() {
+    lines.push("no expiry date is known yet for: {undated.join(", ")}")
+  }
+
+  lines
+}
+
+fn Model.message(self, payer: Str, due: [Service]) -> List<Text> {
+  count = due.size.with_noun("service", "services")
+  var lines: List<Text> = [
+    if payer == "me" { "to: me" } else { "to: {payer}@mail.example" },
+    "subject: {level_names[@level_due(due[0])]}: {count} to renew",
+  ]
+
+  for service in due {
+    lines.push("* {level_names[@level_due(service)]}: {service.name} (hosting at host)")
+    sites = @sites_down(service.name).filter(site => payer == "me" or site.client == payer)
+    if not sites.is_empty() {
+      lines.push("a lapse takes down: {sites.map(site => site.name).join(", ")}")
+    }
+  }
+
+  lines
+}
+
+// Returns the lines that `sent` prints, or none of them if the program has to refuse.
+pub fn Model.mark_sent(edit self, payers: [Text]) -> List<Text> {
+  waiting = @services.filter(service => {
+    @known.has(service.name)
+      and (payers.is_empty() or payers.has(service.payer))
+      and @talk(service).drafted is some(draft)
+      and draft.on <= @today
+  })
+
+  if not payers.all(payer => waiting.any(service => service.payer == payer)) { return [] }
+
+  for service in waiting {
+    talk = @talk(service)
+    @known[service.name].talk = Talk {
+      ..talk,
+      drafted: none,
+      sent: talk.drafted,
+      is_answered: false,
+    }
+  }
+
+  waiting.map(service => "{service.name}: sent to {service.payer}")
+}
+
+pub fn Model.answer(edit self, service: Service, promised: Date?) -> Bool {
+  if not @known.has(service.name) { return false }
+  @known[service.name].talk = Talk { ..@talk(service), is_answered: true, promised }
+  true
 }
