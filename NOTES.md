@@ -35,7 +35,8 @@
 - A service still works on its expiry date, and has expired on the day after.
 - A reminder is dated by its draft, and `sent` records the latest draft. One that's dated after
   today can't be marked as sent, and doesn't count if it was.
-- When a service's payer changes, its reminders start afresh.
+- When a service's payer changes, its reminders start afresh. If it's changed back before anything
+  is drafted or answered for the new payer, they go on where they were.
 - An answer covers the reminders sent before it, and replaces any earlier promise.
 - Amounts are all in one currency, with a point and no commas. Odd cents go to the clients who come
   first in clients.csv.

@@ -40,6 +40,43 @@ fn History.new_site(edit self, number: Int) -> Site {
   Site { name: "site{number}.example", client: @pick(@model.clients), needs: @some_services(2) }
 }
 
+// Removes what refers to a client or a service that isn't listed, as the user would have to.
+fn History.drop_loose_ends(edit self) {
+  clients = copy @model.clients
+  listed = @model.services.map(service => copy service.name)
+  @model.sites.retain(site => clients.has(site.client))
+  for edit site in @model.sites { site.needs.retain(name => listed.has(name)) }
+  for edit service in @model.services {
+    service.needs.retain(name => listed.has(name))
+    if not clients.has(service.payer) { service.payer = "me" }
+  }
+}
+
+fn History.edit_inventory(edit self) {
+  match @rng.below(6) {
+    0 => @rng.shuffle(edit @model.services)
+    1 => {
+      gone = @pick(client_names)
+      @model.clients = client_names.filter(name => name != gone or @one_in(2))
+      @rng.shuffle(edit @model.clients)
+    }
+    2 => {
+      site = @new_site(@rng.below(site_count))
+      @model.sites.retain(other => other.name != site.name)
+      @model.sites.push(site)
+    }
+    3 => if @model.services.size > 1 { _ = @model.services.pop() }
+    else => {
+      service = @new_service(@pick(service_names))
+      @model.services.retain(other => other.name != service.name)
+      @model.services.push(service)
+    }
+  }
+
+  @drop_loose_ends()
+  @write_inventory()
+}
+
 fn History.write_inventory(edit self) {
   var clients = "client,email\n", sites = "site,client,needs\n"
   var services = "service,kind,provider,paid_by,price,months,needs\n"
@@ -179,49 +216,21 @@ fn History.wait(edit self) {
   }
 }
 
-type Step = wait | record | import_export | retract | charge | undo | impact | draft | sent | answer
-
 // Renewals end reminders, so each kind of history does little of what the other is about.
-const money_steps: List<Step> = [
-  :record,
-  :record,
-  :record,
-  :import_export,
-  :retract,
-  :charge,
-  :charge,
-  :charge,
-  :undo,
-  :undo,
-  :wait,
-  :wait,
-  :impact,
-  :draft,
-  :sent,
-  :answer,
-]
-
-const reminder_steps: List<Step> = [
-  :wait,
-  :wait,
-  :wait,
-  :wait,
-  :wait,
-  :draft,
-  :draft,
-  :draft,
-  :draft,
-  :draft,
-  :sent,
-  :sent,
-  :sent,
-  :sent,
-  :answer,
-  :answer,
-  :answer,
-  :record,
-  :retract,
-]
+// The numbers say how often a step is taken.
+table Step       | for_money: Int | for_reminders: Int {
+  wait           | 2              | 10
+  record         | 4              | 1
+  import_export  | 1              | 1
+  retract        | 2              | 1
+  charge         | 3              | 1
+  undo           | 2              | 1
+  impact         | 1              | 1
+  draft          | 1              | 10
+  sent           | 1              | 8
+  answer         | 1              | 5
+  edit_inventory | 2              | 3
+}
 
 fn History.take_step(edit self, step: Step) {
   match step {
@@ -235,6 +244,7 @@ fn History.take_step(edit self, step: Step) {
     :draft => @draft()
     :sent => @mark_sent()
     :answer => @answer()
+    :edit_inventory => @edit_inventory()
   }
 }
 
@@ -246,7 +256,8 @@ fn History.compare_reports(edit self) {
   expect status == @model.status()
 }
 
-fn run_history(seed: u64, steps: [Step]) {
+fn run_history(seed: u64, weight: fn(Step) -> Int) {
+  steps = Step.all.flat_map(step => List.filled(weight(step), step))
   today = Date.of(2027, 1, 6) else panic("that's a date")
   var history = History { model: Model(today, client_names), rng: random.new(seed) }
   history.model.services = service_names.map(name => history.new_service(name))
@@ -261,9 +272,9 @@ fn run_history(seed: u64, steps: [Step]) {
 }
 
 test "renewals and charges on any inventory agree with the model" (seed: u64) with scenarios {
-  scenarios.run(main.main, autostart: false, () => run_history(seed, money_steps))
+  scenarios.run(main.main, autostart: false, () => run_history(seed, step => step.for_money))
 }
 
 test "reminders on any inventory agree with the model" (seed: u64) with scenarios {
-  scenarios.run(main.main, autostart: false, () => run_history(seed, reminder_steps))
+  scenarios.run(main.main, autostart: false, () => run_history(seed, step => step.for_reminders))
 }
