@@ -89,6 +89,8 @@ fn usual_cost(service: Service, from: Date, to: Date) -> Money {
 // Each client counts once, however many of their sites depend on the service. If a client usually
 // pays for it, whatever the freelancer pays in their place is theirs alone.
 fn clients_to_charge(inventory: Inventory, dependents: Dependents, service: Size) -> List<Text> {
+  proved require dependents.is_for(inventory)
+
   clients: List<Size> = match inventory.services[service].payer {
     :client(client) => [client]
     :me => Set.of(dependents.sites_down(inventory, service).map(site => site.client)).keys()
