@@ -20,6 +20,17 @@ pub Chase is Json
 pub fn Answer.is_broken(self, today: Date) -> Bool { @promised is some(date) and date < today }
 
 pub fn Chase.previous(self, today: Date) -> Previous? {
+  claim (result is not none) == (@sent is some(sent) and sent.on <= today)
+  claim if result is some(last) and @sent is some(sent) {
+    last.level == sent.level and last.days_ago == time.days_between(sent.on, today)
+  }
+
+  // An answer counts until the day that it promised has passed.
+  claim if result is some(last) and @sent is some(sent) {
+    last.is_answered
+      == (sent.is_answered and (@answer?.promised is not some(date) or today <= date))
+  }
+
   sent = try @sent
 
   // A reminder dated in the future, by --today or a wrong clock, mustn't silence real ones.

@@ -6,6 +6,7 @@ import ./escalation { Level }
 import ./impact { Dependents }
 import ./inventory { Inventory, Payer, Service, Site }
 import ./ledger { Ledger }
+import ./track { Track }
 
 // A reminder about one service.
 pub data Item {
@@ -86,6 +87,32 @@ pub fn plan(inventory: Inventory, ledger: Ledger, today: Date) -> List<Draft> {
   }
 
   combine(due_items(inventory, ledger, today))
+}
+
+spec fn was_told_this_week(track: Track, payer: Str, today: Date) -> Bool {
+  track.chase is some(chase)
+    and chase.payer == payer
+    and chase.sent is some(sent)
+    and sent.on <= today
+    and time.days_between(sent.on, today) < 7
+}
+
+// From its last week on, only a reminder that this payer was sent in the past week can keep a
+// service out of the drafts, whatever was answered or promised.
+pub proof fn nothing_lapses_in_silence(
+  inventory: Inventory,
+  ledger: Ledger,
+  today: Date,
+  service: Service,
+) {
+  require inventory.services.has(service)
+  claim if plan(inventory, ledger, today) returns drafts
+      and inventory.payer_key(service) returns payer
+      and ledger.chase(inventory, service) returns _
+      and ledger.track(service) returns some(track)
+      and time.days_between(today, track.expires) <= 7 {
+    reminds_of(drafts, service) or was_told_this_week(track, payer, today)
+  }
 }
 
 fn due_items(inventory: Inventory, ledger: Ledger, today: Date) -> List<Item> {

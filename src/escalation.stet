@@ -42,6 +42,7 @@ fn notice_days(term: Months) -> Int {
 pub fn level_due(days_left: Int, term: Months, previous: Previous?) -> Level? {
   // The first reminder is due 30 days ahead, or a week for each month of a short term.
   claim if previous is none { (result is not none) == (days_left <= min(30, 7 * term)) }
+  claim if result is not none { days_left <= min(30, 7 * term) }
 
   // A reminder is never milder than the date calls for, and never overstates how late it is.
   claim if result is some(level) {

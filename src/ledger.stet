@@ -18,6 +18,12 @@ pub fn Ledger.track(self, service: Service) -> read Track? { @tracks.get(key_of(
 
 // What was said to an earlier payer doesn't count, since the new one hasn't seen it.
 pub fn Ledger.chase(self, inventory: Inventory, service: Service) -> Chase? {
+  claim if @track(service)?.chase is some(chase) and chase.payer == inventory.payer_key(service) {
+    result == chase
+  } else {
+    result is none
+  }
+
   chase = try (try @track(service)).chase
   if chase.payer == inventory.payer_key(service) { chase } else { none }
 }
