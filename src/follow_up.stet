@@ -5,28 +5,89 @@ import unicode
 import ./chase { Answer, Reminder }
 import ./drafts { Draft }
 import ./inventory { Inventory, Service }
-import ./ledger { Ledger }
+import ./ledger { Ledger, key_of }
 import ./problem { Problem }
+
+spec fn drafted(ledger: Ledger, key: Text) -> Reminder? { ledger.tracks.get(key)?.chase?.drafted }
+spec fn sent(ledger: Ledger, key: Text) -> Reminder? { ledger.tracks.get(key)?.chase?.sent }
 
 // Remembers exactly what was drafted, so that `mark_sent` records what the payer really saw.
 pub fn keep_drafts(edit ledger: Ledger, inventory: Inventory, planned: [Draft], today: Date) {
-  for _, edit track in ledger.tracks {
-    if edit track.chase is some(chase) { chase.drafted = none }
+  claim ledger.has_history_of(old ledger)
+
+  // Each item is remembered, and nothing is left of an earlier draft.
+  claim if succeeds {
+    every draft in planned {
+      every item in draft.items { drafted(ledger, key_of(item.service)) is not none }
+    }
   }
 
+  claim every key: Text {
+    if drafted(ledger, key) is some(reminder) {
+      reminder.on == today and not reminder.is_answered and any draft in planned {
+        any item in draft.items { key_of(item.service) == key and item.level == reminder.level }
+      }
+    }
+  }
+
+  // Drafting sends nothing. The last reminder is forgotten if the payer has changed.
+  claim every key: Text {
+    sent(ledger, key) is none or sent(ledger, key) == sent(old ledger, key)
+  }
+
+  forget_drafts(edit ledger)
   for draft in planned {
     for item in draft.items {
-      reminder = Reminder { level: item.level, on: today }
-      ledger.change_chase(inventory, item.service, (edit chase) => chase.drafted = reminder)
+      keep_reminder(edit ledger, inventory, item.service, Reminder { level: item.level, on: today })
     }
   }
 }
 
+fn forget_drafts(edit ledger: Ledger) {
+  claim ledger.has_history_of(old ledger)
+  claim every key: Text {
+    drafted(ledger, key) is none and sent(ledger, key) == sent(old ledger, key)
+  }
+
+  for _, edit track in ledger.tracks {
+    if edit track.chase is some(chase) { chase.drafted = none }
+  }
+}
+
+fn keep_reminder(edit ledger: Ledger, inventory: Inventory, service: Service, reminder: Reminder) {
+  claim ledger.has_history_of(old ledger)
+  claim every key: Text {
+    drafted(ledger, key)
+      == if succeeds and key == key_of(service) { reminder } else { drafted(old ledger, key) }
+  }
+
+  claim every key: Text {
+    sent(ledger, key) is none or sent(ledger, key) == sent(old ledger, key)
+  }
+
+  ledger.change_chase(inventory, service, (edit chase) => chase.drafted = reminder)
+}
+
+spec fn is_kept_or_sent(now: Ledger, before: Ledger, key: Text, today: Date) -> Bool {
+  if drafted(now, key) == drafted(before, key) { return sent(now, key) == sent(before, key) }
+  drafted(now, key) is none
+    and drafted(before, key) is some(draft)
+    and draft.on <= today
+    and sent(now, key) == draft
+}
+
 // Marks the drafts to these payers as sent, or all the drafts if none is named.
 pub fn mark_sent(edit ledger: Ledger, inventory: Inventory, payers: [Text], today: Date) -> Text {
+  claim ledger.has_history_of(old ledger)
+
+  // Only the latest draft can be recorded as sent, just once, and not before its date.
+  claim every key: Text { is_kept_or_sent(ledger, old ledger, key, today) }
+
   wanted = Set.of(payers.map(name => unicode.name_key(name)))
   var marked = Set<Text>(), text = ""
   for service in inventory.services {
+    invariant every key: Text { is_kept_or_sent(ledger, old ledger, key, today) }
+
     payer = inventory.payer_key(service)
     if not wanted.is_empty() and not wanted.has(payer) { continue }
     if ledger.chase(inventory, service) is none { continue }
@@ -53,6 +114,9 @@ pub fn note_answer(
   service: Service,
   answer: Answer,
 ) -> Text {
+  // No answer or promise closes a renewal.
+  claim ledger.has_history_of(old ledger)
+
   ledger.change_chase(inventory, service, (edit chase) => chase.note_answer(answer))
   "{service.name}: answer noted. Reminders go on until there's a later expiry date.\n"
 }

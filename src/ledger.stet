@@ -13,6 +13,14 @@ pub Ledger is Json { is_saved = true }
 
 pub fn key_of(service: Service) -> Text { unicode.name_key(service.name) }
 
+// The same services are tracked, with the same expiry dates, renewals and bills.
+pub spec fn Ledger.has_history_of(self, before: Ledger) -> Bool {
+  every key: Text {
+    @tracks.get(key)?.expires == before.tracks.get(key)?.expires
+      and @tracks.get(key)?.renewals == before.tracks.get(key)?.renewals
+  }
+}
+
 // Returns none until an expiry date has been seen.
 pub fn Ledger.track(self, service: Service) -> read Track? { @tracks.get(key_of(service)) }
 
