@@ -31,6 +31,11 @@ pub fn Bill.new(cost: Money, clients: [Text]) -> Bill {
     every other in result.shares { one.amount.units <= other.amount.units + 1 }
   }
 
+  // The odd cents go to those who come first.
+  claim every at in 1..result.shares.size {
+    result.shares[at - 1].amount >= result.shares[at].amount
+  }
+
   if clients.is_empty() { return Bill { cost, shares: [] } }
 
   each_pays = cost.units / clients.size
