@@ -7,7 +7,7 @@ import ./inventory { Inventory, Service }
 import ./ledger { Ledger, key_of }
 import ./money { Amount, Money }
 import ./problem { Problem }
-import ./track { Track }
+import ./track { Renewal, Track, is_uncharged }
 
 // What a provider says about the service at this position in the inventory.
 pub data Evidence {
@@ -16,17 +16,56 @@ pub data Evidence {
   paid: Money? = none,  // what the freelancer says that she paid, whoever usually pays
 }
 
+spec fn follows_evidence(
+  now: Ledger,
+  before: Ledger,
+  key: Text,
+  inventory: Inventory,
+  found: [Evidence],
+) -> Bool {
+  was = before.tracks.get(key) else return true
+  track = now.tracks.get(key) else return false
+  track == was
+    or (was.renewals.is_prefix_of(track.renewals)
+      and track.expires > was.expires
+      and any evidence in found {
+        evidence.expires == track.expires
+          and inventory.services.get(evidence.service) is some(service)
+          and key_of(service) == key
+      })
+}
+
 // Returns what to tell the user.
 pub fn enter(edit ledger: Ledger, inventory: Inventory, found: [Evidence], today: Date) -> Text {
+  // Only a later date changes what's known of a service, so an old or repeated export changes
+  // nothing. No earlier renewal or bill is ever changed.
+  claim every key: Text { follows_evidence(ledger, old ledger, key, inventory, found) }
+
+  // A cost goes to the clients of the service that was renewed.
+  claim before enter_one(_, renewed, charged, entered, _) {
+    renewed == inventory.services[entered.service]
+      and charged
+        == sharers(inventory, entered.service).map(client => inventory.clients[client].name)
+  }
+
   dependents = Dependents.new(inventory)
   var text = ""
   for evidence in found {
+    invariant every key: Text { follows_evidence(ledger, old ledger, key, inventory, found) }
+
     service = inventory.services[evidence.service]
     clients = clients_to_charge(inventory, dependents, evidence.service)
     text.add("{service.name}: {enter_one(edit ledger, service, clients, evidence, today)}\n")
   }
 
   text
+}
+
+spec fn is_billed(renewal: Renewal, cost: Money, clients: [Text]) -> Bool {
+  bill = renewal.bill else return cost == 0
+  bill.cost == cost
+    and bill.shares.size == clients.size
+    and every at, share in bill.shares { share.client == clients[at] and share.charged_on is none }
 }
 
 fn enter_one(
@@ -36,6 +75,33 @@ fn enter_one(
   evidence: Evidence,
   today: Date,
 ) -> Text {
+  spec key = key_of(service)
+  claim every other: Text {
+    other == key or ledger.tracks.get(other) == (old ledger).tracks.get(other)
+  }
+
+  // A later date adds one renewal, whose bill is for what she paid, or else for the usual cost.
+  claim if (old ledger).tracks.get(key) is some(was) {
+    if fails or evidence.expires <= was.expires {
+      ledger.tracks.get(key) == was
+    } else {
+      ledger.tracks.get(key) is some(now)
+        and now.expires == evidence.expires
+        and now.renewals.last() is some(added)
+        and now.renewals == was.renewals + [added]
+        and is_billed(
+          added,
+          evidence.paid else usual_cost(service, was.expires, evidence.expires),
+          clients,
+        )
+    }
+  } else {
+    fails
+      or (ledger.tracks.get(key) is some(now)
+        and now.expires == evidence.expires
+        and now.renewals.is_empty())
+  }
+
   expires = evidence.expires
   edit track = ledger.tracks.get(key_of(service)) else {
     if evidence.paid is not none {
@@ -61,12 +127,26 @@ fn enter_one(
 // Takes back the latest date. Without this, one that was wrongly far ahead would silence the
 // service's reminders for good, since earlier dates are ignored.
 pub fn retract(edit ledger: Ledger, service: Service) -> Text {
+  spec key = key_of(service)
+  claim every other: Text {
+    (succeeds and other == key) or ledger.tracks.get(other) == (old ledger).tracks.get(other)
+  }
+
+  // Only the latest renewal goes, and only if nobody was charged for it.
+  claim if succeeds
+      and (old ledger).tracks.get(key) is some(was)
+      and was.renewals.last() is some(latest) {
+    is_uncharged(latest)
+      and ledger.tracks.get(key) is some(now)
+      and was.renewals == now.renewals + [latest]
+  }
+
   edit track = ledger.tracks.get(key_of(service))
     else fail Problem { message: "{service.name} has no expiry date yet" }
   wrong = track.expires
 
   if track.renewals.is_empty() {
-    ledger.tracks.retain((key, _) => key != key_of(service))
+    ledger.tracks.retain((other, _) => other != key_of(service))
     return "{service.name}: took back {wrong}, and has no expiry date now\n"
   }
 
@@ -79,6 +159,15 @@ pub fn retract(edit ledger: Ledger, service: Service) -> Text {
 
 // What it cost the freelancer to move the expiry date, going by services.csv.
 fn usual_cost(service: Service, from: Date, to: Date) -> Money {
+  claim if succeeds {
+    result.units
+      == if service.payer == :me {
+        service.price.units * bill.terms_bought(from, to, service.term)
+      } else {
+        0
+      }
+  }
+
   if service.payer != :me { return 0 }
 
   cents = service.price.units.checked_mul(bill.terms_bought(from, to, service.term))

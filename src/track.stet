@@ -64,7 +64,7 @@ pub fn Track.observe(edit self, expires: Date, today: Date, bill: Bill?) -> Rene
   renewal
 }
 
-spec fn is_uncharged(renewal: Renewal) -> Bool {
+pub spec fn is_uncharged(renewal: Renewal) -> Bool {
   if renewal.bill is some(bill) {
     every share in bill.shares { share.charged_on is none }
   } else {
