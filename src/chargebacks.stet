@@ -6,35 +6,165 @@ import ./bill { Share }
 import ./ledger { Ledger }
 import ./money { Amount }
 import ./problem { Problem }
+import ./track { Renewal, Track }
 
 // A share, and where it is in the ledger.
 data Line { service: Text, renewal: Size, position: Size, share: Share }
 
+spec fn shares_of(renewal: Renewal) -> [Share] {
+  if renewal.bill is some(bill) { bill.shares } else { [] }
+}
+
+spec fn share_at(ledger: Ledger, service: Text, renewal: Int, position: Int) -> Share? {
+  shares_of(try (try ledger.tracks.get(service)).renewals.get(renewal)).get(position)
+}
+
+// `lines` has each share that's worth anything, and nothing else.
+spec fn has_every_share(lines: [Line], ledger: Ledger) -> Bool {
+  (every line in lines {
+    share_at(ledger, line.service, line.renewal, line.position) == line.share
+      and line.share.amount > 0
+  }) and every service, track in ledger.tracks { has_shares_of(lines, service, track) }
+}
+
+spec fn has_shares_of(lines: [Line], service: Text, track: Track) -> Bool {
+  every renewal, renewed in track.renewals {
+    every position, share in shares_of(renewed) {
+      share.amount <= 0 or lines.has(Line { service, renewal, position, share })
+    }
+  }
+}
+
+// These amounts are in cents.
+spec fn owed_on(share: Share) -> Int {
+  if share.charged_on is none and share.amount > 0 { share.amount.units } else { 0 }
+}
+
+spec fn owed_for(renewal: Renewal) -> Int { shares_of(renewal).sum(share => owed_on(share)) }
+spec fn owed_in(track: Track) -> Int { track.renewals.sum(renewal => owed_for(renewal)) }
+
+spec fn outstanding(ledger: Ledger) -> Int {
+  ledger.tracks.entry_list().sum(entry => owed_in(entry.value))
+}
+
 // This goes by the ledger alone, so a debt outlives its client's or its service's row.
 fn all_lines(ledger: Ledger) -> List<Line> {
+  claim has_every_share(result, ledger)
+  claim result.sum(line => owed_on(line.share)) == outstanding(ledger)
+
   var lines = List<Line>()
   for service, track in ledger.tracks {
-    for renewal, renewed in track.renewals {
-      bill = renewed.bill else continue
-      for position, share in bill.shares {
-        if share.amount > 0 { lines.push(Line { service, renewal, position, share }) }
+    invariant every done, known in ledger.tracks {
+      _rest.has(done) or has_shares_of(lines, done, known)
+    }
+
+    more = track_lines(service, track)
+    proof more_lines_keep_shares(lines, more)
+    lines.append(more)
+  }
+
+  lines
+}
+
+proof fn more_lines_keep_shares(lines: [Line], more: [Line]) {
+  claim every service: Text {
+    every track: Track {
+      if has_shares_of(lines, service, track) or has_shares_of(more, service, track) {
+        has_shares_of(lines + more, service, track)
       }
+    }
+  }
+}
+
+fn track_lines(service: Text, track: Track) -> List<Line> {
+  claim has_shares_of(result, service, track)
+  claim every line in result {
+    line.service == service
+      and line.renewal < track.renewals.size
+      and shares_of(track.renewals[line.renewal]).get(line.position) == line.share
+      and line.share.amount > 0
+  }
+
+  claim result.sum(line => owed_on(line.share)) == owed_in(track)
+
+  var lines = List<Line>()
+  for renewal, renewed in track.renewals {
+    invariant lines.sum(line => owed_on(line.share))
+      == track.renewals[..renewal].sum(done => owed_for(done))
+
+    bill = renewed.bill else continue
+    spec before = lines.sum(line => owed_on(line.share))
+    for position, share in bill.shares {
+      invariant lines.sum(line => owed_on(line.share))
+        == before + bill.shares[..position].sum(done => owed_on(done))
+
+      if share.amount > 0 { lines.push(Line { service, renewal, position, share }) }
     }
   }
 
   lines
 }
 
-pub fn owed(ledger: Ledger) -> Text {
+// What's left to charge back, by the key of each client's name.
+data Debts { by_client: Map<Text, List<Line>>, total: Amount }
+
+fn debts(ledger: Ledger) -> Debts {
+  claim if succeeds { result.total.units == outstanding(ledger) }
+
+  // Each share that hasn't been charged back is listed under its own client, and no other share is.
+  claim if succeeds {
+    every service, track in ledger.tracks {
+      every renewal, renewed in track.renewals {
+        every position, share in shares_of(renewed) {
+          owed_on(share) == 0 or any _, lines in result.by_client {
+            lines.has(Line { service, renewal, position, share })
+          }
+        }
+      }
+    }
+  }
+
+  claim if succeeds {
+    every client, lines in result.by_client {
+      every line in lines {
+        client_key(line) == client
+          and owed_on(line.share) > 0
+          and share_at(ledger, line.service, line.renewal, line.position) == line.share
+      }
+    }
+  }
+
   open = all_lines(ledger).filter(line => line.share.charged_on is none)
-  if open.is_empty() { return "Nothing is left to charge back.\n" }
+  Debts { by_client: by_client(open), total: total(open) }
+}
+
+fn by_client(lines: [Line]) -> Map<Text, List<Line>> {
+  claim every line in lines {
+    any _, own in result { own.has(line) }
+  }
+
+  claim every client, own in result {
+    every line in own { client_key(line) == client and lines.has(line) }
+  }
+
+  sorted = lines.sorted_by(line => client_key(line))
+  prove every line in lines { sorted.has(line) }
+  prove every line in sorted { lines.has(line) }
+  groups = sorted.group_by(line => client_key(line))
+  prove every line in sorted { groups.get(client_key(line)) is some(own) and own.has(line) }
+  groups
+}
+
+pub fn owed(ledger: Ledger) -> Text {
+  open = debts(ledger)
+  if open.by_client.is_empty() { return "Nothing is left to charge back.\n" }
 
   var text = ""
-  for _, lines in open.sorted_by(line => client_key(line)).group_by(line => client_key(line)) {
+  for _, lines in open.by_client {
     text.add("{lines[0].share.client}: {total(lines)}\n{itemize(ledger, lines)}\n")
   }
 
-  "{text}Total to charge back: {total(open)}\n"
+  "{text}Total to charge back: {open.total}\n"
 }
 
 // Marks all that a client owes, or just what they owe for one service.
@@ -78,6 +208,8 @@ fn set_charged(edit ledger: Ledger, lines: [Line], on: Date?) {
 }
 
 fn total(lines: [Line]) -> Amount {
+  claim if succeeds { result.units == lines.sum(line => line.share.amount.units) }
+
   var sum: Amount = 0
   for line in lines {
     sum = sum.checked_add(line.share.amount) else fail Problem { message: "the total is too large" }
