@@ -9,28 +9,29 @@ import ./problem { Problem }
 import ./track { Renewal, Track }
 
 // A share, and where it is in the ledger.
-data Line { service: Text, renewal: Size, position: Size, share: Share }
+data Line { place: Place, share: Share }
+data Place { service: Text, renewal: Size, position: Size }
 
 spec fn shares_of(renewal: Renewal) -> [Share] {
   if renewal.bill is some(bill) { bill.shares } else { [] }
 }
 
-spec fn share_at(ledger: Ledger, service: Text, renewal: Int, position: Int) -> Share? {
-  shares_of(try (try ledger.tracks.get(service)).renewals.get(renewal)).get(position)
+spec fn share_at(ledger: Ledger, place: Place) -> Share? {
+  track = try ledger.tracks.get(place.service)
+  shares_of(try track.renewals.get(place.renewal)).get(place.position)
 }
 
 // `lines` has each share that's worth anything, and nothing else.
 spec fn has_every_share(lines: [Line], ledger: Ledger) -> Bool {
   (every line in lines {
-    share_at(ledger, line.service, line.renewal, line.position) == line.share
-      and line.share.amount > 0
+    share_at(ledger, line.place) == line.share and line.share.amount > 0
   }) and every service, track in ledger.tracks { has_shares_of(lines, service, track) }
 }
 
 spec fn has_shares_of(lines: [Line], service: Text, track: Track) -> Bool {
   every renewal, renewed in track.renewals {
     every position, share in shares_of(renewed) {
-      share.amount <= 0 or lines.has(Line { service, renewal, position, share })
+      share.amount <= 0 or lines.has(Line { place: Place { service, renewal, position }, share })
     }
   }
 }
@@ -79,9 +80,9 @@ proof fn more_lines_keep_shares(lines: [Line], more: [Line]) {
 fn track_lines(service: Text, track: Track) -> List<Line> {
   claim has_shares_of(result, service, track)
   claim every line in result {
-    line.service == service
-      and line.renewal < track.renewals.size
-      and shares_of(track.renewals[line.renewal]).get(line.position) == line.share
+    line.place.service == service
+      and line.place.renewal < track.renewals.size
+      and shares_of(track.renewals[line.place.renewal]).get(line.place.position) == line.share
       and line.share.amount > 0
   }
 
@@ -98,7 +99,9 @@ fn track_lines(service: Text, track: Track) -> List<Line> {
       invariant lines.sum(line => owed_on(line.share))
         == before + bill.shares[..position].sum(done => owed_on(done))
 
-      if share.amount > 0 { lines.push(Line { service, renewal, position, share }) }
+      if share.amount > 0 {
+        lines.push(Line { place: Place { service, renewal, position }, share })
+      }
     }
   }
 
@@ -117,7 +120,7 @@ fn debts(ledger: Ledger) -> Debts {
       every renewal, renewed in track.renewals {
         every position, share in shares_of(renewed) {
           owed_on(share) == 0 or any _, lines in result.by_client {
-            lines.has(Line { service, renewal, position, share })
+            lines.has(Line { place: Place { service, renewal, position }, share })
           }
         }
       }
@@ -129,7 +132,7 @@ fn debts(ledger: Ledger) -> Debts {
       every line in lines {
         client_key(line) == client
           and owed_on(line.share) > 0
-          and share_at(ledger, line.service, line.renewal, line.position) == line.share
+          and share_at(ledger, line.place) == line.share
       }
     }
   }
@@ -167,8 +170,28 @@ pub fn owed(ledger: Ledger) -> Text {
   "{text}Total to charge back: {open.total}\n"
 }
 
+spec fn is_for(client: Str, service: Text?, key: Text, share: Share) -> Bool {
+  share.amount > 0
+    and unicode.name_key(share.client) == unicode.name_key(client)
+    and (service is not some(name) or key == unicode.name_key(name))
+}
+
 // Marks all that a client owes, or just what they owe for one service.
 pub fn mark_charged(edit ledger: Ledger, client: Str, service: Text?, today: Date) -> Text {
+  // Just this client's open shares are marked, so none is charged twice, and no other debt is lost.
+  claim if succeeds {
+    every place: Place {
+      share_at(ledger, place)
+        == if share_at(old ledger, place) is some(share)
+            and is_for(client, service, place.service, share)
+            and share.charged_on is none {
+              Share { ..share, charged_on: today }
+            } else {
+              share_at(old ledger, place)
+            }
+    }
+  }
+
   open = lines_of(ledger, client, service).filter(line => line.share.charged_on is none)
   if open.is_empty() {
     fail Problem { message: "{client} owes nothing{for_service(service)}" }
@@ -180,6 +203,14 @@ pub fn mark_charged(edit ledger: Ledger, client: Str, service: Text?, today: Dat
 
 // Takes back the marks that were made on the latest day.
 pub fn undo_charged(edit ledger: Ledger, client: Str, service: Text?) -> Text {
+  // It changes nothing but this client's marks.
+  claim every place: Place {
+    share_at(ledger, place) == share_at(old ledger, place)
+      or (share_at(old ledger, place) is some(share)
+        and is_for(client, service, place.service, share)
+        and share_at(ledger, place) == Share { ..share, charged_on: none })
+  }
+
   lines = lines_of(ledger, client, service)
   latest = lines.filter_map(line => line.share.charged_on).max()
     else fail Problem { message: "{client} wasn't charged{for_service(service)}" }
@@ -194,17 +225,50 @@ fn for_service(service: Text?) -> Text { service.map(name => " for {name}") else
 fn client_key(line: Line) -> Text { unicode.name_key(line.share.client) }
 
 fn lines_of(ledger: Ledger, client: Str, service: Text?) -> List<Line> {
+  claim every line in result {
+    share_at(ledger, line.place) == line.share
+      and is_for(client, service, line.place.service, line.share)
+  }
+
+  claim every place: Place {
+    if share_at(ledger, place) is some(share) and is_for(client, service, place.service, share) {
+      result.has(Line { place, share })
+    }
+  }
+
   all_lines(ledger).filter(line => {
     client_key(line) == unicode.name_key(client)
-      and (service is not some(name) or line.service == unicode.name_key(name))
+      and (service is not some(name) or line.place.service == unicode.name_key(name))
   })
 }
 
 fn set_charged(edit ledger: Ledger, lines: [Line], on: Date?) {
-  for line in lines {
-    edit track = ledger.tracks.get(line.service) else panic("a line comes from a track")
-    track.set_charged(line.renewal, line.position, on)
+  claim every place: Place {
+    share_at(ledger, place)
+      == marked_if(lines.any(line => line.place == place), share_at(old ledger, place), on)
   }
+
+  for at, line in lines {
+    invariant every place: Place {
+      share_at(ledger, place)
+        == marked_if(lines[..at].any(done => done.place == place), share_at(old ledger, place), on)
+    }
+
+    set_one(edit ledger, line.place, on)
+  }
+}
+
+spec fn marked_if(is_marked: Bool, share: Share?, on: Date?) -> Share? {
+  if is_marked { Share { ..try share, charged_on: on } } else { share }
+}
+
+fn set_one(edit ledger: Ledger, place: Place, on: Date?) {
+  claim every other: Place {
+    share_at(ledger, other) == marked_if(other == place, share_at(old ledger, other), on)
+  }
+
+  edit track = ledger.tracks.get(place.service) else panic("a line comes from a track")
+  track.set_charged(place.renewal, place.position, on)
 }
 
 fn total(lines: [Line]) -> Amount {
@@ -221,8 +285,8 @@ fn total(lines: [Line]) -> Amount {
 fn itemize(ledger: Ledger, lines: [Line]) -> Text {
   var rows = List<List<Text>>()
   for line in lines {
-    track = ledger.tracks.get(line.service) else panic("a line comes from a track")
-    renewal = track.renewals[line.renewal]
+    track = ledger.tracks.get(line.place.service) else panic("a line comes from a track")
+    renewal = track.renewals[line.place.renewal]
     bill = renewal.bill else panic("a line comes from a bill")
 
     var row: List<Text> = ["", track.name, "{renewal.from} to {renewal.to}", "{line.share.amount}"]
