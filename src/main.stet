@@ -21,6 +21,9 @@ import ./sheet
 import ./storage
 import ./wording
 
+// Every command that saves does so in one step, and while other runs wait.
+claim never uses files except [files.read, storage.change_ledger]
+
 // Tracks the domains, hosting plans and licenses behind your clients' sites.
 data Options {
   dir: cli.File?,  // the folder that has clients.csv, services.csv and sites.csv (default: .)

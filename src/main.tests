@@ -404,6 +404,41 @@ test "a damaged ledger is never replaced" with scenarios {
   })
 }
 
+test "a ledger that's empty or can't be opened isn't taken for a new one" with scenarios {
+  in_example(() => {
+    path = each("ledger.json", "ledger.json/inside")
+    write_file(path, "")
+    result = run_command(each("owed", "draft"))
+    expect (result.exit_code, result.stdout) == (1, "")
+    expect read_file(path) == ""
+  })
+}
+
+test "an import that's refused partway saves none of its earlier lines" with scenarios {
+  in_example(() => {
+    _ = output_of("import hostwell hostwell-january.csv --dates dmy")
+    saved = read_file("ledger.json")
+    edit_services("10.00", "90000000000000000")
+    write_file("late.csv", "product,expires\nVPS 2,2028-01-20\nControl panel,2028-02-15\n")
+    expect run_command("import hostwell late.csv")
+      == refused("the cost of panel-license is too large")
+    expect read_file("ledger.json") == saved
+  })
+}
+
+test "a total that's too large is refused, and marks nothing as charged" with scenarios {
+  in_example(() => {
+    _ = output_of("record cedar-domain 2027-08-15")
+    for year in [2028, 2029] {
+      _ = output_of("record cedar-domain {year}-08-15 --paid 90000000000000000")
+    }
+
+    saved = read_file("ledger.json")
+    expect run_command(each("owed", "charged 'Cedar Yoga'")) == refused("the total is too large")
+    expect read_file("ledger.json") == saved
+  })
+}
+
 test "a ledger whose shares or dates don't add up is refused" with scenarios {
   with_hosting_renewed(() => {
     saved = read_file("ledger.json") else panic("the imports saved it")
@@ -437,6 +472,18 @@ fn with_ledger(scene: fn()) {
 
 test "whatever fails, the ledger is the old one or the new one" with scenarios {
   with_ledger(() => check_all_or_nothing(Concurrent.renew.arguments))
+}
+
+test "whatever fails, each other change is saved whole or not at all" with scenarios {
+  command = each(
+    Concurrent.sent.arguments,
+    Concurrent.answered.arguments,
+    Concurrent.charged.arguments,
+    Concurrent.retract.arguments,
+    Concurrent.record_new.arguments,
+    "--today 2027-01-14 draft",
+  )
+  with_ledger(() => check_all_or_nothing(command))
 }
 
 test "two commands at once act as if one ran after the other" (

@@ -25,15 +25,21 @@ pub fn load_ledger(folder: Path) -> Ledger {
 
 // Saves all of a change or none of it, while other runs wait. Returns what `change` returned.
 pub fn change_ledger(folder: Path, change: fn(edit Ledger) -> Text fails Problem) -> Text {
+  claim never uses files except [io.update]
+  claim io.update.calls.size <= 1
+  claim if succeeds { io.update returned _ }
+
   var output = ""
   io.update("{folder}/ledger.json", contents => {
     var ledger = if contents is some(saved) { decode(saved) } else { Ledger {} }
     output = change(edit ledger)
-    concat([json.pretty(json.encode(ledger)), "\n"])
+    encode(ledger)
   })
 
   output
 }
+
+fn encode(ledger: Ledger) -> List<u8> { concat([json.pretty(json.encode(ledger)), "\n"]) }
 
 fn decode(saved: [u8]) -> Ledger {
   json.decode_saved<Ledger>(saved) catch e {

@@ -1,0 +1,32 @@
+import time { Date }
+import ./bill { Bill }
+import ./chase { Chase }
+import ./money { Money }
+import ./track { Track }
+
+data Entry {
+  service: Text,
+  expires: Date,
+  cost: Money?,
+  clients: List<Text>,
+  charged_on: Date?,
+  chase: Chase?,
+}
+
+// A ledger that was saved and then couldn't be read would stop every later command.
+test "whatever is saved reads back the same" (entries: List<Entry>) {
+  var ledger = Ledger {}
+  for entry in entries {
+    edit track =
+      ledger.tracks.get_or_insert(entry.service, Track.new(entry.service, Date.from_day_number(0)))
+    bill = entry.cost.map(cost => Bill.new(cost, entry.clients))
+    if track.observe(entry.expires, entry.expires, bill) is some(renewal)
+        and renewal.bill?.shares.first() is not none {
+      track.set_charged(track.renewals.size - 1, 0, entry.charged_on)
+    }
+
+    track.chase = entry.chase
+  }
+
+  expect decode(encode(ledger)) == ledger
+}
