@@ -175,7 +175,7 @@ fn History.impact(edit self) {
   expect sites == @model.sites_down(name).map(site => "{site.name} ({site.client})")
 }
 
-const telling: List<Text> = ["to: ", "subject: ", "* ", "a lapse ", "no expiry date "]
+const telling: List<Text> = ["to: ", "subject: ", "* ", "it ", "a lapse ", "no expiry date "]
 
 fn History.draft(edit self) {
   lines = @run("draft")

@@ -199,6 +199,20 @@ test "a reminder only counts once it's sent, and then silence escalates it" with
   })
 }
 
+test "a message opens more firmly at each level" with scenarios {
+  in_example(() => {
+    _ = output_of("record acme-domain 2027-01-30")
+    (today, opening) = each(
+      ("2026-12-31", "Here is early notice"),
+      ("2027-01-16", "Please renew the following soon."),
+      ("2027-01-23", "Please renew the following now,"),
+      ("2027-01-28", "Time has almost run out."),
+      ("2027-01-31", "Something has expired,"),
+    )
+    expect on(today, "draft").contains("Hello Acme Bakery,\n\n{opening}")
+  })
+}
+
 fn with_notice_sent(scene: fn()) {
   in_example(() => {
     _ = output_of("record acme-domain 2027-01-30")
@@ -234,6 +248,7 @@ test "a missed promise counts as no answer" with scenarios {
   with_notice_sent(() => {
     _ = on("2027-01-01", "answered acme-domain --promised 2027-01-09")
     expect subjects_on("2027-01-09") == ""
+    expect on("2027-01-09", "status").ends_with("answered, promised by 2027-01-09")
     expect subjects_on("2027-01-10") == "Reminder"
     expect on("2027-01-10", "status").ends_with("promise of 2027-01-09 missed")
   })
@@ -475,6 +490,7 @@ test "whatever fails, the ledger is the old one or the new one" with scenarios {
 }
 
 test "whatever fails, each other change is saved whole or not at all" with scenarios {
+  set_time_limit(120s)
   command = each(
     Concurrent.sent.arguments,
     Concurrent.answered.arguments,

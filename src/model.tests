@@ -214,6 +214,15 @@ pub fn Model.draft(edit self) -> List<Text> {
   lines
 }
 
+fn Model.expiry_line(self, service: Service) -> Text {
+  date = @known[service.name].expires
+  match @days_left(service) {
+    0 => "it expires today, {date}."
+    days if days > 0 => "it expires on {date}, in {days.with_noun("day", "days")}."
+    days => "it expired on {date}, {(-days).with_noun("day", "days")} ago."
+  }
+}
+
 fn Model.message(self, payer: Str, due: [Service]) -> List<Text> {
   count = due.size.with_noun("service", "services")
   var lines: List<Text> = [
@@ -223,6 +232,10 @@ fn Model.message(self, payer: Str, due: [Service]) -> List<Text> {
 
   for service in due {
     lines.push("* {level_names[@level_due(service)]}: {service.name} (hosting at host)")
+    lines.push(@expiry_line(service))
+    lines.push(
+      "it costs {cents_text(service.cents)} for {service.months.with_noun("month", "months")}."
+    )
     sites = @sites_down(service.name).filter(site => payer == "me" or site.client == payer)
     if not sites.is_empty() {
       lines.push("a lapse takes down: {sites.map(site => site.name).join(", ")}")
