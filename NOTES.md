@@ -43,4 +43,5 @@
 - A first term counts once at least half of it was added, and further terms only if they're whole,
   to within a week. A month is taken at its average length, so half a year is 183 days.
 - If no client's site depends on a service, its cost is the freelancer's own.
+- Each `retract` takes back one more date, and each `--undo` one more day's marks.
 - `charged CLIENT` marks all that the client owes at that moment, and prints it.
