@@ -59,22 +59,10 @@ fn all_lines(ledger: Ledger) -> List<Line> {
       _rest.has(done) or has_shares_of(lines, done, known)
     }
 
-    more = track_lines(service, track)
-    proof more_lines_keep_shares(lines, more)
-    lines.append(more)
+    lines.append(track_lines(service, track))
   }
 
   lines
-}
-
-proof fn more_lines_keep_shares(lines: [Line], more: [Line]) {
-  claim every service: Text {
-    every track: Track {
-      if has_shares_of(lines, service, track) or has_shares_of(more, service, track) {
-        has_shares_of(lines + more, service, track)
-      }
-    }
-  }
 }
 
 fn track_lines(service: Text, track: Track) -> List<Line> {
@@ -151,7 +139,6 @@ fn by_client(lines: [Line]) -> Map<Text, List<Line>> {
   }
 
   sorted = lines.sorted_by(line => client_key(line))
-  prove every line in lines { sorted.has(line) }
   prove every line in sorted { lines.has(line) }
   groups = sorted.group_by(line => client_key(line))
   prove every line in sorted { groups.get(client_key(line)) is some(own) and own.has(line) }
@@ -248,14 +235,7 @@ fn set_charged(edit ledger: Ledger, lines: [Line], on: Date?) {
       == marked_if(lines.any(line => line.place == place), share_at(old ledger, place), on)
   }
 
-  for at, line in lines {
-    invariant every place: Place {
-      share_at(ledger, place)
-        == marked_if(lines[..at].any(done => done.place == place), share_at(old ledger, place), on)
-    }
-
-    set_one(edit ledger, line.place, on)
-  }
+  for line in lines { set_one(edit ledger, line.place, on) }
 }
 
 spec fn marked_if(is_marked: Bool, share: Share?, on: Date?) -> Share? {

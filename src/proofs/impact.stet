@@ -37,11 +37,6 @@ proof fn position_bounds_chain(inventory: Inventory, found: [Size], at: Int, lin
   }
 }
 
-proof fn chain_stops(inventory: Inventory, lapsed: Int, service: Int, chain: Chain) {
-  require stops_within(inventory, lapsed, service, chain.links)
-  claim stops(inventory, lapsed, service)
-}
-
 // The requirements are what `graph.reachable` claims.
 proof fn search_finds_what_stops(dependents: Dependents, inventory: Inventory, found: [Size]) {
   spec edges = dependents.services
@@ -62,7 +57,6 @@ proof fn search_finds_what_stops(dependents: Dependents, inventory: Inventory, f
 
   prove every at, service in found { stops(inventory, found[0], service) } by {
     position_bounds_chain(inventory, found, at, at)
-    chain_stops(inventory, found[0], service, Chain { links: at })
   }
 
   prove every service: Size {
