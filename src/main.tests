@@ -179,6 +179,19 @@ test "a client who pays for a shared service isn't told about other clients" wit
   })
 }
 
+test "whichever client pays for a shared service hears of just their own sites" with scenarios {
+  in_example(() => {
+    (payer, sites) = each(
+      ("Acme Bakery", "acmebakery.example, shop.acmebakery.example"),
+      ("Birch Dental", "birchdental.example"),
+      ("Cedar Yoga", "cedaryoga.example"),
+    )
+    edit_services("VPS 2,me", "VPS 2,{payer}")
+    _ = output_of("record studio-hosting 2027-01-20")
+    expect on("2027-01-06", "draft").contains("A lapse takes down: {sites}\n")
+  })
+}
+
 fn subjects_on(today: Str) -> Text {
   output = on(today, "draft")
   subjects = output.lines().filter_map(line => line.strip_prefix("Subject: "))
@@ -267,6 +280,19 @@ test "looking ahead can't silence today's reminders" with scenarios {
     expect run_command("--today 2027-01-01 sent") == refused("no draft is waiting to be sent")
     _ = on("2030-01-01", "sent")
     expect subjects_on("2027-01-29") == "Last call"
+  })
+}
+
+test "a reminder that the latest draft left out can't be recorded as sent" with scenarios {
+  with_notice_sent(() => {
+    expect subjects_on("2027-01-07") == "Reminder"
+    _ = on("2027-01-07", "answered acme-domain")
+    _ = output_of("record birch-domain 2027-01-12")
+    expect subjects_on("2027-01-08") == "Urgent"
+    expect on("2027-01-08", "sent") == "birch-domain: sent to Birch Dental"
+
+    // Acme never saw that reminder, so the calendar still brings it.
+    expect subjects_on("2027-01-16") == "Expired, Reminder"
   })
 }
 
