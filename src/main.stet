@@ -79,6 +79,9 @@ fn local_date() -> Date {
 data Desk { folder: Path, today: Date, inventory: Inventory }
 
 fn run(options: Options) -> Text {
+  // A crash between two saves would leave a command half done.
+  claim storage.change_ledger.calls.size <= 1
+
   folder: Path = options.dir?.path() else "."
   today = options.today else local_date()
   desk = Desk { folder, today, inventory: storage.load_inventory(folder) }
