@@ -333,6 +333,28 @@ test "an extension of under half a term, and then the rest of it, are billed onc
   })
 }
 
+// Records each expiry date of the yearly cedar-domain in turn, and returns the last line of `owed`.
+fn owed_after(dates: Str) -> Text {
+  for date in dates.words() { _ = output_of("record cedar-domain {date}") }
+  output_of("owed").lines().last() else panic("owed always prints something")
+}
+
+test "a year that's added in halves or quarters is billed once" with scenarios {
+  in_example(() => {
+    dates = each(
+      "2027-04-01 2027-10-01 2028-04-01",
+      "2027-01-20 2027-04-20 2027-07-20 2027-10-20 2028-01-20",
+    )
+    expect owed_after(dates) == "Total to charge back: 16.50"
+  })
+}
+
+test "a grace period doesn't hide one year of a two-year renewal" with scenarios {
+  in_example(() => {
+    expect owed_after("2027-01-20 2027-02-19 2029-01-20") == "Total to charge back: 33.00"
+  })
+}
+
 test "--paid overrides the price and the payer, and is never silently dropped" with scenarios {
   in_example(() => {
     expect run_command("record acme-domain 2027-01-30 --paid 20")
