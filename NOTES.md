@@ -10,8 +10,9 @@
 - **What did a renewal cost?** Exports seldom say. We take the listed price for each whole term that
   was added, unless the evidence gives the amount. That is too much if a service lapsed for a whole
   term or more and was then started afresh, so the amount is printed when it's recorded.
-- **Is half a term a renewal to charge for?** We say yes, at the full price. So if a provider adds
-  half a term twice, both are billed, and `retract` and `record --paid` have to put that right.
+- **Is half a term a renewal to charge for?** We say yes, at the full price, and the rest of that
+  term is then free. So free extensions that add up to half a term are billed too, unless they're
+  entered with `--paid 0`. The alternative is to charge by the day.
 
 ## Rules that must always hold
 1. Only a later expiry date closes a renewal. A promise, an old export or a repeated one never does.
@@ -42,6 +43,9 @@
   first in clients.csv.
 - A first term counts once at least half of it was added, and further terms only if they're whole,
   to within a week. A month is taken at its average length, so half a year is 183 days.
+- Time is counted from the end of what earlier renewals paid for, going by the `months` that's listed
+  now. Days left over from a billed renewal are free. A whole term that's added at once is always
+  billed.
 - If no client's site depends on a service, its cost is the freelancer's own.
 - Each `retract` takes back one more date, and each `--undo` one more day's marks.
 - `charged CLIENT` marks all that the client owes at that moment, and prints it.

@@ -89,11 +89,7 @@ fn enter_one(
         and now.expires == evidence.expires
         and now.renewals.last() is some(added)
         and now.renewals == was.renewals + [added]
-        and is_billed(
-          added,
-          evidence.paid else usual_cost(service, was.expires, evidence.expires),
-          clients,
-        )
+        and is_billed(added, evidence.paid else usual_cost(service, was, evidence.expires), clients)
     }
   } else {
     fails
@@ -112,7 +108,7 @@ fn enter_one(
     return "now tracked, expires {expires}"
   }
 
-  cost = evidence.paid else usual_cost(service, track.expires, expires)
+  cost = evidence.paid else usual_cost(service, track, expires)
   bill: Bill? = if cost > 0 { Bill.new(cost, clients) } else { none }
   if track.observe(expires, today, bill) is some(renewal) { return renewal.describe() }
 
@@ -158,11 +154,12 @@ pub fn retract(edit ledger: Ledger, service: Service) -> Text {
 }
 
 // What it cost the freelancer to move the expiry date, going by services.csv.
-fn usual_cost(service: Service, from: Date, to: Date) -> Money {
+fn usual_cost(service: Service, track: Track, to: Date) -> Money {
   claim if succeeds {
     result.units
       == if service.payer == :me {
-        service.price.units * bill.terms_bought(from, to, service.term)
+        service.price.units
+          * bill.terms_due(track.paid_until(service.term), track.expires, to, service.term)
       } else {
         0
       }
@@ -170,7 +167,8 @@ fn usual_cost(service: Service, from: Date, to: Date) -> Money {
 
   if service.payer != :me { return 0 }
 
-  cents = service.price.units.checked_mul(bill.terms_bought(from, to, service.term))
+  terms = bill.terms_due(track.paid_until(service.term), track.expires, to, service.term)
+  cents = service.price.units.checked_mul(terms)
     else fail Problem { message: "the cost of {service.name} is too large" }
   Amount.units(cents)
 }

@@ -114,14 +114,14 @@ fn History.run(edit self, arguments: Str, is_accepted: Bool = true) -> List<Text
 
 fn later(date: Date, days: Int) -> Date { date.plus_days(days) else panic("histories are short") }
 
-// Returns a date that a provider might show, and how many terms it adds.
+// Returns a date that a provider might show, and how many whole terms it adds.
 fn History.new_expiry(edit self, service: Service) -> (Date, Int) {
   known = @model.expires(service.name) else return (later(@model.today, @rng.below(45) - 5), 0)
   match @rng.below(8) {
     0 => (later(known, -1 - @rng.below(400)), 0)
     1 => (known, 0)
     2 => (later(known, 1 + @rng.below(15 * service.months)), 0)
-    3 => (later(known, 16 * service.months), 1)
+    3 => (later(known, 16 * service.months), 0)
     else => {
       count = @pick([1, 1, 2, 3])
       (known.plus_months(count * service.months) else panic("histories are short"), count)

@@ -355,6 +355,33 @@ test "a grace period doesn't hide one year of a two-year renewal" with scenarios
   })
 }
 
+test "free days on top of whole terms never add up to another bill" with scenarios {
+  in_example(() => {
+    expect owed_after("2027-01-01 2028-05-01 2029-09-01 2031-01-01 2031-03-01")
+      == "Total to charge back: 49.50"
+  })
+}
+
+test "a whole term is billed even if the one before it was short" with scenarios {
+  in_example(() => {
+    expect owed_after("2027-04-01 2027-10-01 2028-09-28") == "Total to charge back: 33.00"
+  })
+}
+
+test "time that --paid covered isn't billed again" with scenarios {
+  in_example(() => {
+    _ = output_of("record cedar-domain 2027-01-01")
+    _ = output_of("record cedar-domain 2027-05-01 --paid 5")
+    expect owed_after("2027-09-01") == "Total to charge back: 5.00"
+  })
+}
+
+test "a term that was billed past the calendar's end isn't billed again" with scenarios {
+  in_example(() => {
+    expect owed_after("9999-01-01 9999-08-01 9999-12-31") == "Total to charge back: 16.50"
+  })
+}
+
 test "--paid overrides the price and the payer, and is never silently dropped" with scenarios {
   in_example(() => {
     expect run_command("record acme-domain 2027-01-30 --paid 20")

@@ -49,15 +49,40 @@ pub fn Model.sites_down(self, lapsed: Str) -> List<Site> {
   @sites.filter(site => site.needs.any(needed => down.has(needed)))
 }
 
-// `terms` is how many terms the caller added to make `expires`. Each command of the model returns
-// false if the program has to refuse it.
-pub fn Model.record(edit self, service: Service, expires: Date, terms: Int, paid: Int?) -> Bool {
+// Counts up until neither the time added nor the time unpaid is enough for another term.
+fn terms_for(service: Service, paid_until: Date, from: Date, to: Date) -> Int {
+  term_days = F64(service.months) * 365.2425 / 12.0
+  unpaid = F64(time.days_between(paid_until, to))
+  longer = max(unpaid, F64(time.days_between(from, to)))
+  var terms = if unpaid >= term_days / 2.0 { 1 } else { 0 }
+  while F64(terms + 1) * term_days <= longer + 7.0 { terms += 1 }
+  terms
+}
+
+fn paid_until(service: Service, known: Known) -> Date {
+  [.., latest] = known.renewals else return known.expires
+  before = Known { expires: latest.from, renewals: known.renewals[..known.renewals.size - 1] }
+  was = paid_until(service, before)
+  terms = terms_for(service, was, latest.from, latest.to)
+  if terms == 0 and latest.cents == 0 { return was }
+  max(latest.to, was.plus_months(terms * service.months) else panic("histories are short"))
+}
+
+// `whole` is how many whole terms the caller added to make `expires`. Each command of the model
+// returns false if the program has to refuse it.
+pub fn Model.record(edit self, service: Service, expires: Date, whole: Int, paid: Int?) -> Bool {
   from = @expires(service.name) else {
     if paid is none { @known[service.name] = Known { expires } }
     return paid is none
   }
 
   if expires <= from { return paid is none }
+
+  terms = if whole > 0 {
+    whole
+  } else {
+    terms_for(service, paid_until(service, @known[service.name]), from, expires)
+  }
 
   cents = paid else if service.payer == "me" { terms * service.cents } else { 0 }
   down = @sites_down(service.name)

@@ -4,6 +4,7 @@ import json { Json }
 import time { Date }
 import ./bill { Bill }
 import ./chase { Chase }
+import ./inventory { Months }
 
 // The bill is made when the renewal is first seen, so later edits to the inventory don't change it.
 // It's none if the freelancer paid nothing.
@@ -62,6 +63,22 @@ pub fn Track.observe(edit self, expires: Date, today: Date, bill: Bill?) -> Rene
   @expires = expires
   @chase = none
   renewal
+}
+
+const last_day = Date { year: 9999, month: 12, day: 31 }
+
+// The date up to which the renewals so far account for the service's time. What is left over after
+// a renewal's terms, such as a free month, is never carried on to a later bill.
+pub fn Track.paid_until(self, term: Months) -> Date {
+  var paid_until = @renewals.first()?.from else @expires
+  for renewal in @renewals {
+    terms = bill.terms_due(paid_until, renewal.from, renewal.to, term)
+    if terms > 0 or renewal.bill is not none {
+      paid_until = max(renewal.to, paid_until.plus_months(terms * term) else last_day)
+    }
+  }
+
+  paid_until
 }
 
 pub spec fn is_uncharged(renewal: Renewal) -> Bool {
