@@ -475,6 +475,17 @@ test "retracting a wrong date brings the reminders back, and drops its bill" wit
   })
 }
 
+test "retracting a wrong date goes on with the reminders where they were" with scenarios {
+  with_notice_sent(() => {
+    expect subjects_on("2027-01-07") == "Reminder"
+    _ = on("2027-01-07", "sent")
+    _ = output_of("record acme-domain 2028-01-30")
+    _ = output_of("retract acme-domain")
+    expect subjects_on("2027-01-08") == ""
+    expect subjects_on("2027-01-14") == "Urgent"
+  })
+}
+
 test "a renewal that was charged back can't be retracted, and so charged again" with scenarios {
   with_hosting_renewed(() => {
     _ = output_of("charged 'Cedar Yoga'")
