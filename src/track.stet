@@ -110,6 +110,16 @@ pub fn Track.retract(edit self) -> Renewal? {
   renewal
 }
 
+// A wrong date that's taken back leaves no trace, except that a draft from before it can no longer
+// be marked as sent.
+pub fn retract_undoes_observe(track: Track, wrong: Date, today: Date, bill: Bill?) -> Bool {
+  claim result
+
+  var mended = copy track
+  if mended.observe(wrong, today, bill) is none or mended.retract() is none { return true }
+  mended == Track { ..track, chase: track.chase.map(chase => Chase { ..chase, drafted: none }) }
+}
+
 spec fn has_same_debts(now: Bill?, before: Bill?) -> Bool {
   was = before else return now is none
   now is some(bill) and bill.shares.size == was.shares.size and every at, share in bill.shares {
