@@ -48,4 +48,6 @@
   billed.
 - If no client's site depends on a service, its cost is the freelancer's own.
 - Each `retract` takes back one more date, and each `--undo` one more day's marks.
+- After a `retract`, reminders go on from where they were before the wrong date, but a draft from
+  then can't be marked as sent. Those that were about the wrong date are forgotten.
 - `charged CLIENT` marks all that the client owes at that moment, and prints it.

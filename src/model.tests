@@ -6,7 +6,7 @@ pub data Service { name: Text, payer: Text, cents: Int, months: Int, needs: List
 pub data Site { name: Text, client: Text, needs: List<Text> }
 
 data Debt { client: Text, cents: Int, charged_on: Date? = none }
-data Renewal { from: Date, to: Date, cents: Int, debts: List<Debt> }
+data Renewal { from: Date, to: Date, cents: Int, debts: List<Debt>, talk: Talk? }
 data Known { expires: Date, renewals: List<Renewal> = [], talk: Talk? = none }
 
 // What was said to one payer about one expiry date. Levels are 1 to 5.
@@ -98,7 +98,8 @@ pub fn Model.record(edit self, service: Service, expires: Date, whole: Int, paid
     left -= share
   }
 
-  renewals = @known[service.name].renewals + [Renewal { from, to: expires, cents, debts }]
+  talk = @known[service.name].talk.map(ended => Talk { ..ended, drafted: none })
+  renewals = @known[service.name].renewals + [Renewal { from, to: expires, cents, debts, talk }]
   @known[service.name] = Known { expires, renewals }
   true
 }
@@ -111,7 +112,7 @@ pub fn Model.retract(edit self, service: Str) -> Bool {
   }
 
   if latest.debts.any(debt => debt.charged_on is not none) { return false }
-  @known[service] = Known { expires: latest.from, renewals }
+  @known[service] = Known { expires: latest.from, renewals, talk: latest.talk }
   true
 }
 

@@ -7,8 +7,13 @@ import ./chase { Chase }
 import ./inventory { Months }
 
 // The bill is made when the renewal is first seen, so later edits to the inventory don't change it.
-// It's none if the freelancer paid nothing.
-pub data Renewal { from: Date, to: Date, seen_on: Date, bill: Bill? = none }
+pub data Renewal {
+  from: Date,
+  to: Date,
+  seen_on: Date,
+  bill: Bill? = none,    // none if the freelancer paid nothing
+  chase: Chase? = none,  // the reminders that it ended, which go on if it's retracted
+}
 
 pub fn Renewal.describe(self) -> Text {
   dates = "renewed from {@from} to {@to}"
@@ -58,10 +63,10 @@ pub fn Track.observe(edit self, expires: Date, today: Date, bill: Bill?) -> Rene
 
   if expires <= @expires { return none }
 
-  renewal = Renewal { from: @expires, to: expires, seen_on: today, bill }
+  ended = @chase.take().map(chase => Chase { ..chase, drafted: none })
+  renewal = Renewal { from: @expires, to: expires, seen_on: today, bill, chase: ended }
   @renewals.push(renewal)
   @expires = expires
-  @chase = none
   renewal
 }
 
@@ -106,7 +111,7 @@ pub fn Track.retract(edit self) -> Renewal? {
 
   renewal = try @renewals.pop()
   @expires = renewal.from
-  @chase = none
+  @chase = renewal.chase
   renewal
 }
 
