@@ -250,6 +250,15 @@ test "a promise doesn't close a renewal, and a later expiry date does" with scen
   })
 }
 
+test "a promise that's noted after the renewal isn't held against the next one" with scenarios {
+  with_notice_sent(() => {
+    _ = on("2027-01-08", "record acme-domain 2028-01-30")
+    late = run_command("--today 2027-01-08 answered acme-domain --promised 2027-01-09")
+    expect not on("2028-01-01", "draft").contains("promised")
+    expect late == refused("acme-domain isn't up for renewal yet, as it expires on 2028-01-30")
+  })
+}
+
 test "an answer with no promise is recalled in the next reminder" with scenarios {
   with_notice_sent(() => {
     _ = on("2027-01-01", "answered acme-domain")
