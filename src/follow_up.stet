@@ -117,6 +117,12 @@ pub fn note_answer(
   // No answer or promise closes a renewal.
   claim ledger.has_history_of(old ledger)
 
+  // An answer is taken just while the service is up for renewal, so one about the last renewal
+  // isn't put on the next.
+  claim succeeds
+    == ((old ledger).track(service) is some(track)
+      and time.days_between(answer.on, track.expires) <= min(30, 7 * service.term))
+
   ledger.change_chase(inventory, service, (edit chase) => chase.note_answer(answer))
   "{service.name}: answer noted. Reminders go on until there's a later expiry date.\n"
 }
