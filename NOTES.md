@@ -38,7 +38,8 @@
   today can't be marked as sent, and doesn't count if it was.
 - When a service's payer changes, its reminders start afresh. If it's changed back before anything
   is drafted or answered for the new payer, they go on where they were.
-- An answer covers the reminders sent before it, and replaces any earlier promise.
+- An answer covers the reminders sent before it, and replaces any earlier promise. It's refused
+  before the day on which the service's first reminder is due.
 - Amounts are all in one currency, with a point and no commas. Odd cents go to the clients who come
   first in clients.csv.
 - A first term counts once at least half of it was added, and further terms only if they're whole,

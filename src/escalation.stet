@@ -34,7 +34,7 @@ table after_silence(level: Level) -> Level {
 }
 
 // A short term gets less notice, or a monthly plan would be due again as soon as it was renewed.
-fn notice_days(term: Months) -> Int {
+pub fn notice_days(term: Months) -> Int {
   if term <= 4 { 7 * term } else { 30 }
 }
 

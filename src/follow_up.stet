@@ -4,6 +4,7 @@ import time { Date }
 import unicode
 import ./chase { Answer, Reminder }
 import ./drafts { Draft }
+import ./escalation
 import ./inventory { Inventory, Service }
 import ./ledger { Ledger, key_of }
 import ./problem { Problem }
@@ -122,6 +123,11 @@ pub fn note_answer(
   claim succeeds
     == ((old ledger).track(service) is some(track)
       and time.days_between(answer.on, track.expires) <= min(30, 7 * service.term))
+
+  if ledger.track(service)?.expires is some(expires)
+      and time.days_between(answer.on, expires) > escalation.notice_days(service.term) {
+    fail Problem { message: "{service.name} isn't up for renewal yet, as it expires on {expires}" }
+  }
 
   ledger.change_chase(inventory, service, (edit chase) => chase.note_answer(answer))
   "{service.name}: answer noted. Reminders go on until there's a later expiry date.\n"

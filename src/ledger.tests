@@ -107,7 +107,13 @@ test "any history agrees with the model" (steps: List<Step>) {
       :answer(service, promised_in) => {
         promised = promised_in.map(days => today + days)
         answer = Answer { on: date(today), promised: promised.map(day => date(day)) }
-        _ = follow_up.note_answer(edit ledger, inventory, inventory.services[service], answer)
+        listed = inventory.services[service]
+        if model[service].expires - today > 30 {
+          expect follow_up.note_answer(edit ledger, inventory, listed, answer) fails _
+          continue
+        }
+
+        _ = follow_up.note_answer(edit ledger, inventory, listed, answer)
         model[service] = Modeled { ..model[service], is_answered: true, promised }
       }
       :charge_ann => if ann_owes > 0 {

@@ -297,6 +297,7 @@ pub fn Model.mark_sent(edit self, payers: [Text]) -> List<Text> {
 
 pub fn Model.answer(edit self, service: Service, promised: Date?) -> Bool {
   if not @known.has(service.name) { return false }
+  if @days_left(service) > 30 or @days_left(service) > 7 * service.months { return false }
   @known[service.name].talk = Talk { ..@talk(service), is_answered: true, promised }
   true
 }
