@@ -292,6 +292,14 @@ test "looking ahead can't silence today's reminders" with scenarios {
   })
 }
 
+test "a reminder that's dated after today isn't mentioned" with scenarios {
+  with_notice_sent(() => {
+    expect subjects_on("2030-01-01") == "Expired"
+    _ = on("2030-01-01", "sent")
+    expect not on("2027-01-29", each("draft", "status")).contains("2030")
+  })
+}
+
 test "a reminder that the latest draft left out can't be recorded as sent" with scenarios {
   with_notice_sent(() => {
     expect subjects_on("2027-01-07") == "Reminder"
