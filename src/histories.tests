@@ -175,7 +175,9 @@ fn History.impact(edit self) {
   expect sites == @model.sites_down(name).map(site => "{site.name} ({site.client})")
 }
 
-const telling: List<Text> = ["to: ", "subject: ", "* ", "it ", "a lapse ", "no expiry date "]
+const telling: List<Text> = [
+  "to: ", "subject: ", "* ", "it ", "a lapse ", "renewal was ", "the ", "no expiry date ",
+]
 
 fn History.draft(edit self) {
   lines = @run("draft")
@@ -252,8 +254,7 @@ fn History.compare_reports(edit self) {
   owed = @run("owed").map(line => copy line.cut_text(" 1/").0)
   expect owed == @model.owed(client_names)
 
-  status = @run("status")[1..].map(line => line.words().list().first_items(6).join(" "))
-  expect status == @model.status()
+  expect @run("status")[1..] == @model.status()
 }
 
 fn run_history(seed: u64, weight: fn(Step) -> Int) {

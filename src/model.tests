@@ -175,14 +175,32 @@ pub fn Model.owed(self, everyone: [Text]) -> List<Text> {
   lines + ["total to charge back: {cents_text(total)}"]
 }
 
-// The first six columns of `status`.
+// The lines of `status`, less the heading.
 pub fn Model.status(self) -> List<Text> {
   @services
     .sorted_by(service => @expires(service.name)?.day_number() else Int.min_value())
     .map(service => {
       when = @expires(service.name).map(date => "{date} {time.days_between(@today, date)}")
-      "{service.name} hosting {service.payer} {when else "unknown"} {@sites_down(service.name).size}"
+      sites = @sites_down(service.name).size
+      line = "{service.name} hosting {service.payer} {when else "unknown"} {sites} {@standing(service)}"
+      copy line.trim()
     })
+}
+
+fn Model.standing(self, service: Service) -> Text {
+  if not @known.has(service.name) { return "" }
+  talk = @talk(service)
+  var parts = List<Text>()
+  if talk.sent is some(sent) and sent.on <= @today {
+    parts.push("{level_names[sent.level]} on {sent.on}")
+    parts.push(if talk.is_answered { "answered" } else { "unanswered" })
+  }
+
+  if talk.promised is some(day) {
+    parts.push(if day < @today { "promise of {day} missed" } else { "promised by {day}" })
+  }
+
+  parts.join(", ")
 }
 
 fn Model.talk(self, service: Service) -> Talk {
@@ -249,6 +267,15 @@ fn Model.expiry_line(self, service: Service) -> Text {
   }
 }
 
+fn Model.recap(self, service: Service) -> Text? {
+  talk = @talk(service)
+  unseen = "but i haven't seen a later expiry date yet."
+  if talk.promised is some(day) { return "renewal was promised by {day}, {unseen}" }
+  if talk.sent is not some(sent) or sent.on > @today { return none }
+  if talk.is_answered { return "the last reminder was answered, {unseen}" }
+  "the reminder of {sent.on} hasn't been answered."
+}
+
 fn Model.message(self, payer: Str, due: [Service]) -> List<Text> {
   count = due.size.with_noun("service", "services")
   var lines: List<Text> = [
@@ -266,6 +293,8 @@ fn Model.message(self, payer: Str, due: [Service]) -> List<Text> {
     if not sites.is_empty() {
       lines.push("a lapse takes down: {sites.map(site => site.name).join(", ")}")
     }
+
+    if @recap(service) is some(line) { lines.push(line) }
   }
 
   lines
