@@ -19,6 +19,12 @@ pub Chase is Json
 
 pub fn Answer.is_broken(self, today: Date) -> Bool { @promised is some(date) and date < today }
 
+// A reminder dated in the future, by --today or a wrong clock, mustn't silence real ones, or be
+// quoted in them.
+pub fn Chase.as_of(self, today: Date) -> Chase {
+  if @sent is some(sent) and sent.on > today { Chase { ..self, sent: none } } else { self }
+}
+
 pub fn Chase.previous(self, today: Date) -> Previous? {
   claim (result is not none) == (@sent is some(sent) and sent.on <= today)
   claim if result is some(last) and @sent is some(sent) {
@@ -31,11 +37,7 @@ pub fn Chase.previous(self, today: Date) -> Previous? {
       == (sent.is_answered and (@answer?.promised is not some(date) or today <= date))
   }
 
-  sent = try @sent
-
-  // A reminder dated in the future, by --today or a wrong clock, mustn't silence real ones.
-  if sent.on > today { return none }
-
+  sent = try @as_of(today).sent
   is_broken = @answer is some(answer) and answer.is_broken(today)
   Previous {
     level: sent.level,
@@ -59,7 +61,7 @@ pub fn Chase.note_answer(edit self, answer: Answer) {
 // A few words on where things stand, for the freelancer.
 pub fn Chase.summary(self, today: Date) -> Text {
   var parts = List<Text>()
-  if @sent is some(sent) {
+  if @as_of(today).sent is some(sent) {
     reply = if sent.is_answered { "answered" } else { "unanswered" }
     parts.push("{sent.level.label.lower_ascii()} on {sent.on}, {reply}")
   }

@@ -150,7 +150,7 @@ fn due_items(inventory: Inventory, ledger: Ledger, today: Date) -> List<Item> {
 
     track = ledger.track(service) else continue
     days_left = time.days_between(today, track.expires)
-    chase = ledger.chase(inventory, service)
+    chase = ledger.chase(inventory, service)?.as_of(today)
     level = escalation.level_due(days_left, service.term, chase?.previous(today)) else continue
     sites = visible_sites(dependents.sites_down(inventory, at), service.payer)
     due.push(Item { service, level, expires: track.expires, days_left, chase, sites })

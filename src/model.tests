@@ -182,7 +182,8 @@ pub fn Model.status(self) -> List<Text> {
     .map(service => {
       when = @expires(service.name).map(date => "{date} {time.days_between(@today, date)}")
       sites = @sites_down(service.name).size
-      line = "{service.name} hosting {service.payer} {when else "unknown"} {sites} {@standing(service)}"
+      line =
+        "{service.name} hosting {service.payer} {when else "unknown"} {sites} {@standing(service)}"
       copy line.trim()
     })
 }
