@@ -414,6 +414,17 @@ test "--paid overrides the price and the payer, and is never silently dropped" w
   })
 }
 
+test "1.250 isn't taken for 1.25" with scenarios {
+  in_example(() => {
+    _ = output_of("record cedar-domain 2027-08-15")
+    expect run_command("record cedar-domain 2028-08-15 --paid 1.250").exit_code == 2
+
+    edit_services("16.50", "€1.250")
+    expect run_command("record cedar-domain 2028-08-15")
+      == refused("services.csv: line 4: price must be like 12.50")
+  })
+}
+
 fn with_hosting_renewed(scene: fn()) {
   in_example(() => {
     _ = on("2027-01-06", "import hostwell hostwell-january.csv --dates dmy")
