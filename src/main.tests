@@ -425,6 +425,27 @@ test "1.250 isn't taken for 1.25" with scenarios {
   })
 }
 
+type Thousands = Int where 1 <= it <= 999
+type Units = Int where 0 <= it <= 999
+
+test "an amount with its thousands set apart is refused, wherever it's typed" (
+  thousands: Thousands,
+  units: Units,
+  has_cents: Bool,
+) with scenarios {
+  in_example(() => {
+    _ = output_of("record cedar-domain 2027-08-15")
+    for (separator, cents) in [(".", ",50"), (",", ".50"), (" ", ".50")] {
+      written = "{thousands}{separator}{units.zero_pad(3)}{if has_cents { cents } else { "" }}"
+      expect run_command("record cedar-domain 2028-08-15 --paid '{written}'").exit_code == 2
+
+      edit_services("16.50", "\"{written}\"")
+      expect run_command("status") == refused("services.csv: line 4: price must be like 12.50")
+      edit_services("\"{written}\"", "16.50")
+    }
+  })
+}
+
 fn with_hosting_renewed(scene: fn()) {
   in_example(() => {
     _ = on("2027-01-06", "import hostwell hostwell-january.csv --dates dmy")
