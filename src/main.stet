@@ -14,7 +14,7 @@ import ./exports
 import ./follow_up
 import ./impact
 import ./inventory { Inventory }
-import ./money { Money }
+import ./money
 import ./problem { Problem }
 import ./reports
 import ./sheet
@@ -50,7 +50,7 @@ data ChargeOptions {
 }
 
 data RecordOptions {
-  paid: Money?,  // what you paid for this renewal, if services.csv would get it wrong
+  paid: money.Typed?,  // what you paid for this renewal, if services.csv would get it wrong
 }
 
 data AnswerOptions {
@@ -64,6 +64,7 @@ data ImportOptions {
 }
 
 Command is cli.Cli { import_ as "import" }
+RecordOptions is cli.Cli { paid as "--paid AMOUNT" }
 ImportOptions is cli.Cli { dates as "--dates" }
 
 Options is cli.Cli {
@@ -93,7 +94,8 @@ fn run(options: Options) -> Text {
     :history(name) => reports.history(storage.load_ledger(folder), inventory.service(name))
     :import_(provider, file, how) => desk.import_export(provider, file, how)
     :record(name, expires, extra) => {
-      desk.enter([Evidence { service: inventory.find_service(name), expires, paid: extra.paid }])
+      paid = extra.paid?.amount
+      desk.enter([Evidence { service: inventory.find_service(name), expires, paid }])
     }
     :retract(name) => desk.retract(name)
     :draft => desk.draft()

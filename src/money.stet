@@ -3,12 +3,29 @@
 pub type Amount = Decimal(2)
 pub type Money = Amount where it >= 0
 
-// Reads an amount such as 12, 12.50 or $12.50. A comma is refused, since 1,250 could be either of
-// two amounts.
+// Reads a price such as 12, 12.50 or $12.50.
 pub fn read(text: Str) -> Money? {
-  digits = text.trim_prefix("$").trim_prefix("€").trim_prefix("£")
+  read_number(text.trim_prefix("$").trim_prefix("€").trim_prefix("£"))
+}
+
+// 1,250 and 1.250 are refused, since each could be either of two amounts.
+fn read_number(digits: Str) -> Money? {
   if not digits.bytes.all(byte => byte.is_digit() or byte == '.') { return none }
+  if digits.cut('.').1?.size == 3 { return none }
   Money.of(try Amount.read(digits))
+}
+
+// An amount on the command line, which is written like a price with no currency sign.
+pub data Typed { amount: Money }
+
+pub Typed is Shown {
+  fn text(self) -> Text { "{@amount}" }
+}
+
+pub Typed is FromText {
+  misfit = "must be like 12.50"
+
+  fn read(text: Str) -> Typed? { Typed { amount: try read_number(text) } }
 }
 
 expect read("12") == 12.00
