@@ -446,6 +446,15 @@ test "an amount with its thousands set apart is refused, wherever it's typed" (
   })
 }
 
+test "dollars aren't added to euros" with scenarios {
+  in_example(() => {
+    edit_services("16.50", "$16.50")
+    edit_services("250.00", "€250.00")
+    expect run_command("import hostwell hostwell-january.csv --dates dmy")
+      == refused("services.csv: line 5: prices must be in one currency, and an earlier one is in $")
+  })
+}
+
 fn with_hosting_renewed(scene: fn()) {
   in_example(() => {
     _ = on("2027-01-06", "import hostwell hostwell-january.csv --dates dmy")
