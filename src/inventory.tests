@@ -47,6 +47,21 @@ test "a mistake in a service is refused with its line" {
   expect service_refusal("x;y,license,H,me,1,1,") == "a service's name can't have a semicolon"
 }
 
+table Sign | written: Str {
+  no_sign  | ""
+  dollar   | "$"
+  euro     | "€"
+  pound    | "£"
+}
+
+test "prices are accepted just if they show at most one currency" (signs: List<Sign>) {
+  var listed = copy heading
+  for at, sign in signs { listed.add("s{at},license,H,me,{sign.written}5,1,\n") }
+
+  currencies = Set.of(signs.filter(sign => sign != :no_sign))
+  expect (refusal(clients, listed, "site,client,needs") == "accepted") == (currencies.size <= 1)
+}
+
 test "two services can't share a line of a provider's export" {
   twice = "service,kind,provider,listed_as,paid_by,price,months\n"
     + "web,hosting,H,a.example,me,1,1\ndns,domain,h,A.example,me,1,1\n"
