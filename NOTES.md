@@ -40,8 +40,9 @@
   is drafted or answered for the new payer, they go on where they were.
 - An answer covers the reminders sent before it, and replaces any earlier promise. It's refused
   before the day on which the service's first reminder is due.
-- Amounts are all in one currency, with a point and no commas. One with three places, such as 1.250,
-  is refused. Odd cents go to the clients who come first in clients.csv.
+- Amounts are all in one currency, so a services.csv with two currency signs is refused. They have a
+  point and no commas, and one with three places, such as 1.250, is refused.
+- Odd cents go to the clients who come first in clients.csv.
 - A first term counts once at least half of it was added, and further terms only if they're whole,
   to within a week. A month is taken at its average length, so half a year is 183 days.
 - Time is counted from the end of what earlier renewals paid for, going by the `months` that's listed

@@ -50,6 +50,7 @@ pub fn parse(clients_csv: Str, services_csv: Str, sites_csv: Str) -> Inventory {
   }
 
   _ = positions(site_sheet, "site")
+  check_one_currency(service_sheet)
 
   Inventory {
     clients: client_sheet.rows.map(row => read_client(row)),
@@ -72,6 +73,19 @@ fn positions(list: Sheet, column: Str) -> Map<Text, Size> {
   }
 
   found
+}
+
+// Shares of different services are added up, and nothing converts them.
+fn check_one_currency(services: Sheet) {
+  var currency: Str? = none
+  for row in services.rows {
+    sign = money.sign_of(row.cell("price")) else continue
+    if currency is some(earlier) and earlier != sign {
+      fail row.problem("prices must be in one currency, and an earlier one is in {earlier}")
+    }
+
+    currency = sign
+  }
 }
 
 fn read_client(row: Row) -> Client {

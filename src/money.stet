@@ -3,10 +3,12 @@
 pub type Amount = Decimal(2)
 pub type Money = Amount where it >= 0
 
+const signs: [Str] = ["$", "€", "£"]
+
+pub fn sign_of(price: Str) -> Str? { signs.first_where(sign => price.starts_with(sign)) }
+
 // Reads a price such as 12, 12.50 or $12.50.
-pub fn read(text: Str) -> Money? {
-  read_number(text.trim_prefix("$").trim_prefix("€").trim_prefix("£"))
-}
+pub fn read(price: Str) -> Money? { read_number(price.trim_prefix(sign_of(price) else "")) }
 
 // 1,250 and 1.250 are refused, since each could be either of two amounts.
 fn read_number(digits: Str) -> Money? {
@@ -31,4 +33,4 @@ pub Typed is FromText {
 expect read("12") == 12.00
 expect read("$12.5") == 12.50
 expect read("€0") == 0.00
-expect read(each("", "-1", "1,250", "1.005", "1e3", "free", "99999999999999999999")) is none
+expect read(each("", "-1", "1,250", "1.005", "1e3", "free", "$€5", "99999999999999999999")) is none
