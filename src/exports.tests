@@ -50,6 +50,13 @@ test "a column is only chosen when there's no doubt" {
   expect dates_in(read_csv("Namely", text, layout)) == ["a-domain 2028-02-01"]
 }
 
+test "a billing date isn't chosen over an expiry date with an unusual heading" {
+  text = "Domain,Expire Date,Next Due Date\na.example,2027-01-30,2028-01-01\n"
+  expect read_csv("Namely", text) fails Problem {
+    message: "x.csv: use --date-column to choose from domain, expire_date, next_due_date",
+  }
+}
+
 test "a repeated line has to agree with the first" {
   text = "domain,expires\na.example,2028-01-01\n"
   expect dates_in(read_csv("Namely", "{text}a.example,1 Jan 2028")) == ["a-domain 2028-01-01"]
