@@ -57,6 +57,24 @@ test "a billing date isn't chosen over an expiry date with an unusual heading" {
   }
 }
 
+test "the expiry date is taken or asked for, whatever it's called and whatever is beside it" {
+  expiry = each("Expire", "Expires", "Expiry", "Expiration", "Valid until", "Paid until")
+  heading = each("", "Domain ", "Registry ") + expiry + each("", " Date", " (UTC)")
+  billing = each("Renewal Date", "Next Due Date", "Last Invoice")
+  text = if each(true, false) {
+    "Domain,{heading},{billing}\na.example,2027-01-30,2028-01-01\n"
+  } else {
+    "Domain,{billing},{heading}\na.example,2028-01-01,2027-01-30\n"
+  }
+
+  export = read_csv("Namely", text) catch e {
+    expect e.message.starts_with("x.csv: use --date-column")
+    return
+  }
+
+  expect dates_in(export) == ["a-domain 2027-01-30"]
+}
+
 test "a repeated line has to agree with the first" {
   text = "domain,expires\na.example,2028-01-01\n"
   expect dates_in(read_csv("Namely", "{text}a.example,1 Jan 2028")) == ["a-domain 2028-01-01"]
