@@ -33,6 +33,8 @@
   that provider's services with no line, are reported and left alone.
 - An export is refused whole if a tracked service's date can't be read, or if two of its lines
   disagree about one. A time of day and its zone are dropped.
+- A "Renewal Date" or "Next Due Date" column is taken as the expiry date unless another heading has
+  "expir" or "until" in it. The program then asks which to use.
 - A service still works on its expiry date, and has expired on the day after.
 - A reminder is dated by its draft, and `sent` records the latest draft. One that's dated after
   today can't be marked as sent, and doesn't count if it was.

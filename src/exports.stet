@@ -23,15 +23,18 @@ const name_headings: [Str] = [
 
 const date_headings: [Str] = [
   "expires", "expires_on", "expires_at", "expiry", "expiry_date", "expiration", "expiration_date",
-  "valid_until", "paid_until", "renewal_date", "next_due_date",
+  "valid_until", "paid_until",
 ]
+
+// These can move when an invoice is raised, though nothing was renewed.
+const billing_headings: [Str] = ["renewal_date", "next_due_date"]
 
 // Only `provider`'s services are matched. A host often lists a plan under its domain's name, and
 // that date mustn't pass for the domain's.
 pub fn read(inventory: Inventory, provider: Str, export: Sheet, layout: Layout) -> Export {
   services = services_of(inventory, provider)
   name_column = find_column(export, layout.name_column, name_headings, "--name-column")
-  date_column = find_column(export, layout.date_column, date_headings, "--date-column")
+  date_column = find_date_column(export, layout.date_column)
 
   var found = Map<Text, Evidence>(), unknown = List<Text>()
   for row in export.rows {
@@ -82,11 +85,23 @@ fn services_of(inventory: Inventory, provider: Str) -> Map<Text, Size> {
 fn find_column(export: Sheet, chosen: Text?, usual: [Str], option: Str) -> Text {
   if chosen is some(heading) { return named_column(export, heading) }
 
-  [column] = export.columns.filter(heading => usual.has(heading)) else fail Problem {
-    message: "{export.file}: use {option} to choose from {export.columns.join(", ")}",
+  [column] = export.columns.filter(heading => usual.has(heading)) else fail unclear(export, option)
+  column
+}
+
+// A billing date is never picked while another column may hold the expiry date.
+fn find_date_column(export: Sheet, chosen: Text?) -> Text {
+  column = find_column(export, chosen, date_headings + billing_headings, "--date-column")
+  may_have_expiry = export.columns.any(other => other.contains("expir") or other.contains("until"))
+  if chosen is none and billing_headings.has(column) and may_have_expiry {
+    fail unclear(export, "--date-column")
   }
 
   column
+}
+
+fn unclear(export: Sheet, option: Str) -> Problem {
+  Problem { message: "{export.file}: use {option} to choose from {export.columns.join(", ")}" }
 }
 
 fn named_column(export: Sheet, heading: Str) -> Text {
