@@ -52,6 +52,18 @@ pub fn level_due(days_left: Int, term: Months, previous: Previous?) -> Level? {
       and (days_left > 14 or level.rank >= Level.reminder.rank)
   }
 
+  // Only a week of silence makes it more urgent than the date calls for.
+  claim if result is some(level)
+      and (previous is not some(last) or last.is_answered or last.days_ago < 7) {
+    (days_left <= 7 or level.rank < Level.urgent.rank) and (days_left <= 14 or level == :notice)
+  }
+
+  // Whatever was answered, the calendar brings each level that the payer hasn't had yet.
+  claim if previous is some(last) and days_left <= min(30, 7 * term) and result is none {
+    (days_left > 14 or last.level.rank >= Level.reminder.rank)
+      and (days_left > 7 or last.level.rank >= Level.urgent.rank)
+  }
+
   // A week of silence brings another reminder, which is a step up unless it was already urgent.
   claim if previous is some(last)
       and not last.is_answered

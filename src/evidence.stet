@@ -80,6 +80,18 @@ fn enter_one(
     other == key or ledger.tracks.get(other) == (old ledger).tracks.get(other)
   }
 
+  // A date is only refused for a --paid that has no renewal, or for a cost that's too large.
+  claim fails
+    == if (old ledger).tracks.get(key) is some(was) {
+      if evidence.paid is none {
+        cents_due(service, was, evidence.expires) > Int.max_value()
+      } else {
+        evidence.expires <= was.expires
+      }
+    } else {
+      evidence.paid is not none
+    }
+
   // A later date adds one renewal, whose bill is for what she paid, or else for the usual cost.
   claim if (old ledger).tracks.get(key) is some(was) {
     if fails or evidence.expires <= was.expires {
@@ -128,6 +140,11 @@ pub fn retract(edit ledger: Ledger, service: Service) -> Text {
     (succeeds and other == key) or ledger.tracks.get(other) == (old ledger).tracks.get(other)
   }
 
+  // A wrong date can always be taken back, unless it was charged for.
+  claim succeeds
+    == ((old ledger).tracks.get(key) is some(was)
+      and (was.renewals.last() is not some(latest) or is_uncharged(latest)))
+
   // Only the latest renewal goes, and only if nobody was charged for it.
   claim if succeeds
       and (old ledger).tracks.get(key) is some(was)
@@ -153,17 +170,15 @@ pub fn retract(edit ledger: Ledger, service: Service) -> Text {
   "{service.name}: took back {wrong} and anything owed for it, and expires {renewal.from}\n"
 }
 
+spec fn cents_due(service: Service, track: Track, to: Date) -> Int {
+  terms = bill.terms_due(track.paid_until(service.term), track.expires, to, service.term)
+  if service.payer == :me { service.price.units * terms } else { 0 }
+}
+
 // What it cost the freelancer to move the expiry date, going by services.csv.
 fn usual_cost(service: Service, track: Track, to: Date) -> Money {
-  claim if succeeds {
-    result.units
-      == if service.payer == :me {
-        service.price.units
-          * bill.terms_due(track.paid_until(service.term), track.expires, to, service.term)
-      } else {
-        0
-      }
-  }
+  spec cents_owed = cents_due(service, track, to)
+  claim if cents_owed > Int.max_value() { fails } else { succeeds and result.units == cents_owed }
 
   if service.payer != :me { return 0 }
 

@@ -9,8 +9,21 @@ import ./inventory { Inventory, Service }
 import ./ledger { Ledger, key_of }
 import ./problem { Problem }
 
+spec fn payer_of(ledger: Ledger, key: Text) -> Text? { ledger.tracks.get(key)?.chase?.payer }
 spec fn drafted(ledger: Ledger, key: Text) -> Reminder? { ledger.tracks.get(key)?.chase?.drafted }
 spec fn sent(ledger: Ledger, key: Text) -> Reminder? { ledger.tracks.get(key)?.chase?.sent }
+
+spec fn keeps_last_reminder(now: Ledger, before: Ledger, key: Text) -> Bool {
+  sent(now, key) == sent(before, key) and payer_of(now, key) == payer_of(before, key)
+}
+
+spec fn has_new_payer(ledger: Ledger, key: Text, inventory: Inventory, planned: [Draft]) -> Bool {
+  any draft in planned {
+    any item in draft.items {
+      key_of(item.service) == key and payer_of(ledger, key) != inventory.payer_key(item.service)
+    }
+  }
+}
 
 // Remembers exactly what was drafted, so that `mark_sent` records what the payer really saw.
 pub fn keep_drafts(edit ledger: Ledger, inventory: Inventory, planned: [Draft], today: Date) {
@@ -31,9 +44,14 @@ pub fn keep_drafts(edit ledger: Ledger, inventory: Inventory, planned: [Draft], 
     }
   }
 
-  // Drafting sends nothing. The last reminder is forgotten if the payer has changed.
+  // Drafting sends nothing. The last reminder is only forgotten if the payer has changed.
   claim every key: Text {
     sent(ledger, key) is none or sent(ledger, key) == sent(old ledger, key)
+  }
+
+  claim every key: Text {
+    keeps_last_reminder(ledger, old ledger, key)
+      or has_new_payer(old ledger, key, inventory, planned)
   }
 
   forget_drafts(edit ledger)
@@ -47,7 +65,7 @@ pub fn keep_drafts(edit ledger: Ledger, inventory: Inventory, planned: [Draft], 
 fn forget_drafts(edit ledger: Ledger) {
   claim ledger.has_history_of(old ledger)
   claim every key: Text {
-    drafted(ledger, key) is none and sent(ledger, key) == sent(old ledger, key)
+    drafted(ledger, key) is none and keeps_last_reminder(ledger, old ledger, key)
   }
 
   for _, edit track in ledger.tracks {
@@ -66,6 +84,11 @@ fn keep_reminder(edit ledger: Ledger, inventory: Inventory, service: Service, re
     sent(ledger, key) is none or sent(ledger, key) == sent(old ledger, key)
   }
 
+  claim every key: Text {
+    keeps_last_reminder(ledger, old ledger, key)
+      or (key == key_of(service) and payer_of(old ledger, key) != inventory.payer_key(service))
+  }
+
   ledger.change_chase(inventory, service, (edit chase) => chase.drafted = reminder)
 }
 
@@ -77,6 +100,12 @@ spec fn is_kept_or_sent(now: Ledger, before: Ledger, key: Text, today: Date) -> 
     and sent(now, key) == draft
 }
 
+spec fn is_kept_or_named(now: Ledger, before: Ledger, key: Text, payers: [Text]) -> Bool {
+  payers.is_empty()
+    or keeps_last_reminder(now, before, key)
+    or any name in payers { payer_of(before, key) == unicode.name_key(name) }
+}
+
 // Marks the drafts to these payers as sent, or all the drafts if none is named.
 pub fn mark_sent(edit ledger: Ledger, inventory: Inventory, payers: [Text], today: Date) -> Text {
   claim ledger.has_history_of(old ledger)
@@ -84,10 +113,14 @@ pub fn mark_sent(edit ledger: Ledger, inventory: Inventory, payers: [Text], toda
   // Only the latest draft can be recorded as sent, just once, and not before its date.
   claim every key: Text { is_kept_or_sent(ledger, old ledger, key, today) }
 
+  // A draft to someone who wasn't named stays unsent.
+  claim every key: Text { is_kept_or_named(ledger, old ledger, key, payers) }
+
   wanted = Set.of(payers.map(name => unicode.name_key(name)))
   var marked = Set<Text>(), text = ""
   for service in inventory.services {
     invariant every key: Text { is_kept_or_sent(ledger, old ledger, key, today) }
+    invariant every key: Text { is_kept_or_named(ledger, old ledger, key, payers) }
 
     payer = inventory.payer_key(service)
     if not wanted.is_empty() and not wanted.has(payer) { continue }
@@ -117,6 +150,15 @@ pub fn note_answer(
 ) -> Text {
   // No answer or promise closes a renewal.
   claim ledger.has_history_of(old ledger)
+
+  // It changes no other service, and can't make a reminder look more recent than it was.
+  claim every key: Text {
+    key == key_of(service) or ledger.tracks.get(key) == (old ledger).tracks.get(key)
+  }
+
+  claim if sent(ledger, key_of(service)) is some(now) {
+    sent(old ledger, key_of(service)) is some(was) and now.on == was.on and now.level == was.level
+  }
 
   // An answer is taken just while the service is up for renewal, so one about the last renewal
   // isn't put on the next.
