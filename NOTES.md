@@ -13,6 +13,18 @@
 - **Is half a term a renewal to charge for?** We say yes, at the full price, and the rest of that
   term is then free. So free extensions that add up to half a term are billed too, unless they're
   entered with `--paid 0`. The alternative is to charge by the day.
+- **Should a date that's very far off be refused?** It's taken as it stands. A provider's 9999-12-31
+  for "never" ends the reminders and bills thousands of terms, until it's retracted, and the next
+  import brings it back. The alternative is a limit, such as ten years, beyond which only `record`
+  is believed.
+- **Should `--undo` take back one `charged`, and not one day's?** Marks only have a date. So it also
+  reopens a real charge from the same day, and after a `charged` that was back-dated by `--today`, it
+  reopens a later one instead. It prints what it reopened. The alternative is to number the charges.
+- **Does the week of silence start at `draft` or at `sent`?** At `draft`, which suits running `sent`
+  late. If the mail itself goes out a week late, the next draft calls it unanswered at once.
+- **Can one provider list a domain and its hosting under the same name?** An export doesn't say which
+  kind it's about, so a hosting date under a domain's name renews the domain. For now, such a provider
+  needs two names in services.csv. The alternative is an option that names the kind.
 
 ## Rules that must always hold
 1. Only a later expiry date closes a renewal. A promise, an old export or a repeated one never does.
