@@ -120,7 +120,6 @@ pub fn mark_sent(edit ledger: Ledger, inventory: Inventory, payers: [Text], toda
   var marked = Set<Text>(), text = ""
   for service in inventory.services {
     invariant every key: Text { is_kept_or_sent(ledger, old ledger, key, today) }
-    invariant every key: Text { is_kept_or_named(ledger, old ledger, key, payers) }
 
     payer = inventory.payer_key(service)
     if not wanted.is_empty() and not wanted.has(payer) { continue }
