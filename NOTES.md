@@ -12,7 +12,8 @@
   term or more and was then started afresh, so the amount is printed when it's recorded.
 - **Is half a term a renewal to charge for?** We say yes, at the full price, and the rest of that
   term is then free. So free extensions that add up to half a term are billed too, unless they're
-  entered with `--paid 0`. The alternative is to charge by the day.
+  entered with `--paid 0`. And if a provider keeps charging in full for terms that are over a week
+  short, one of them will in the end need `--paid`. The alternative is to charge by the day.
 - **Should a date that's very far off be refused?** It's taken as it stands. A provider's 9999-12-31
   for "never" ends the reminders and bills thousands of terms, until it's retracted, and the next
   import brings it back. The alternative is a limit, such as ten years, beyond which only `record`
