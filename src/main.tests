@@ -116,6 +116,36 @@ test "nothing is taken from an export with a bad line" with scenarios {
   })
 }
 
+// Allco has Ann's domain, which is about to expire, and her hosting. hosting.csv is about the
+// latter.
+fn at_allco(hosting_listed_as: Str, scene: fn()) {
+  in_example(() => {
+    write_file("clients.csv", "client,email\nAnn,ann@a.example\n")
+    write_file("sites.csv", "site,client,needs\na.example,Ann,ann-domain; ann-hosting\n")
+    write_file(
+      "services.csv",
+      """
+        service,kind,provider,listed_as,paid_by,price,months
+        ann-domain,domain,Allco,a.example,Ann,14.00,12
+        ann-hosting,hosting,Allco,{hosting_listed_as},Ann,60.00,12
+        """,
+    )
+    write_file("hosting.csv", "Name,Expires\na.example,2027-09-01\n")
+    _ = on("2027-01-07", "record ann-domain 2027-01-12")
+    scene()
+  })
+}
+
+test "a hosting export doesn't renew a domain" with scenarios {
+  at_allco("Basic plan", () => {
+    result = run_command("--today 2027-01-07 import Allco hosting.csv")
+    expect subjects_on("2027-01-07") == "Urgent"
+    expect result == refused(
+      "Allco has domains and other services, so use --kind to say which this export is about"
+    )
+  })
+}
+
 test "a client gets one message, with the most urgent service first" with scenarios {
   in_example(() => {
     _ = output_of("record acme-domain 2027-01-30")
