@@ -4,7 +4,7 @@ import printf
 import unicode
 import ./dates
 import ./evidence { Evidence }
-import ./inventory { Inventory }
+import ./inventory { Inventory, Service }
 import ./problem { Problem }
 import ./sheet { Row, Sheet }
 
@@ -29,9 +29,27 @@ const date_headings: [Str] = [
 // These can move when an invoice is raised, though nothing was renewed.
 const billing_headings: [Str] = ["renewal_date", "next_due_date"]
 
+spec fn is_at(service: Service, provider: Str) -> Bool {
+  unicode.name_key(service.provider) == unicode.name_key(provider)
+}
+
+// With no kind to go by, a line can't be told to be about a domain or about what's listed under it.
+spec fn is_covered(inventory: Inventory, at: Size, provider: Str) -> Bool {
+  inventory.services.get(at) is some(service)
+    and is_at(service, provider)
+    and every other in inventory.services {
+      not is_at(other, provider) or (other.kind == :domain) == (service.kind == :domain)
+    }
+}
+
 // Only `provider`'s services are matched. A host often lists a plan under its domain's name, and
 // that date mustn't pass for the domain's.
 pub fn read(inventory: Inventory, provider: Str, export: Sheet, layout: Layout) -> Export {
+  // A date is only evidence for a service that the export is about.
+  claim if succeeds {
+    every evidence in result.evidence { is_covered(inventory, evidence.service, provider) }
+  }
+
   services = services_of(inventory, provider)
   name_column = find_column(export, layout.name_column, name_headings, "--name-column")
   date_column = find_date_column(export, layout.date_column)
@@ -68,6 +86,10 @@ pub fn read(inventory: Inventory, provider: Str, export: Sheet, layout: Layout) 
 
 // Returns the provider's services, by the key of what its export calls them.
 fn services_of(inventory: Inventory, provider: Str) -> Map<Text, Size> {
+  claim if succeeds {
+    every _, at in result { is_covered(inventory, at, provider) }
+  }
+
   var services = Map<Text, Size>()
   for at, service in inventory.services {
     if unicode.name_key(service.provider) == unicode.name_key(provider) {

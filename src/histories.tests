@@ -7,6 +7,8 @@ import ./model { Model, Service, Site, cents_text }
 
 const client_names: List<Text> = ["eve", "bob", "fay", "ann", "dot", "cyd"]
 const service_names: List<Text> = ["web", "dns", "mail", "shop", "panel"]
+const kinds: List<Text> = ["domain", "hosting", "license"]
+const providers: List<Text> = ["host", "host", "allco"]
 const site_count = 8
 
 // Small prices leave some clients a share of one cent, or none.
@@ -29,6 +31,9 @@ fn History.some_services(edit self, odds: Int) -> List<Text> {
 fn History.new_service(edit self, name: Str) -> Service {
   Service {
     name,
+    kind: @pick(kinds),
+    provider: @pick(providers),
+    listed_as: "{name} plan",
     payer: if @one_in(2) { "me" } else { @pick(@model.clients) },
     cents: @pick(prices),
     months: @pick(terms),
@@ -79,14 +84,15 @@ fn History.edit_inventory(edit self) {
 
 fn History.write_inventory(edit self) {
   var clients = "client,email\n", sites = "site,client,needs\n"
-  var services = "service,kind,provider,paid_by,price,months,needs\n"
+  var services = "service,kind,provider,listed_as,paid_by,price,months,needs\n"
   for name in copy @model.clients { clients.add("{@any_case(name)},{name}@mail.example\n") }
   for site in @model.sites {
     sites.add("{site.name},{site.client},{site.needs.join(";")}\n")
   }
 
   for service in copy @model.services {
-    services.add("{@any_case(service.name)},hosting,host,{service.payer},")
+    services.add("{@any_case(service.name)},{service.kind},{@any_case(service.provider)},")
+    services.add("{@any_case(service.listed_as)},{service.payer},")
     services.add("{cents_text(service.cents)},{service.months},{service.needs.join(";")}\n")
   }
 
@@ -138,18 +144,40 @@ fn History.record(edit self) {
   _ = @run("record {@any_case(service.name)} {expires}{option}", is_accepted)
 }
 
-fn History.import_export(edit self) {
+// The export also has dates under the names of services that it isn't about.
+fn History.import_export(edit self, provider: Str, kind: Text?) {
+  exported = @model.exported(provider, kind)
+  others = @model.services.filter(other => exported.all(own => own.listed_as != other.listed_as))
+
   var export = "name,expires\n"
-  for service in copy @model.services {
-    if @one_in(2) { continue }
+  var entered = List<Text>(), absent = List<Text>(), skipped = List<Text>()
+  for service in exported {
+    if @one_in(3) {
+      absent.push("{service.name}: not in this export")
+      continue
+    }
+
     (expires, count) = @new_expiry(service)
-    export.add("{@any_case(service.name)},{expires}\n")
+    export.add("{@any_case(service.listed_as)},{expires}\n")
     _ = @model.record(service, expires, count, none)
+    entered.push(service.name)
+  }
+
+  for other in others {
+    export.add("{other.listed_as},{@new_expiry(other).0}\n")
+    skipped.push("{other.listed_as}: skipped, as services.csv doesn't list it")
   }
 
   write_file("export.csv", export)
   Log.line("{export}")
-  _ = @run("import host export.csv")
+  option = kind.map(named => "--kind {named}") else ""
+  lines = @run("import {@any_case(provider)} export.csv {option}", not exported.is_empty())
+  if exported.is_empty() { return }
+
+  // Each line of the export gets one line, apart from those for the clients' shares.
+  told = lines.filter(line => not client_names.has(line.cut(':').0))
+  expect told[..entered.size].map(line => copy line.cut(':').0) == entered
+  expect told[entered.size..] == absent + skipped
 }
 
 fn History.retract(edit self) {
@@ -223,7 +251,7 @@ fn History.wait(edit self) {
 table Step       | for_money: Int | for_reminders: Int {
   wait           | 2              | 10
   record         | 4              | 1
-  import_export  | 1              | 1
+  import_export  | 2              | 2
   retract        | 2              | 1
   charge         | 3              | 1
   undo           | 2              | 1
@@ -238,7 +266,7 @@ fn History.take_step(edit self, step: Step) {
   match step {
     :wait => @wait()
     :record => @record()
-    :import_export => @import_export()
+    :import_export => @import_export(@pick(providers), if @one_in(2) { @pick(kinds) } else { none })
     :retract => @retract()
     :charge => @charge(false)
     :undo => @charge(true)
@@ -264,7 +292,10 @@ fn run_history(seed: u64, weight: fn(Step) -> Int) {
   history.model.services = service_names.map(name => history.new_service(name))
   history.model.sites = List.filled_by(site_count, number => history.new_site(number))
   history.write_inventory()
-  for _ in 0..2 { history.import_export() }
+  for service in copy history.model.services {
+    history.import_export(service.provider, none)
+    history.import_export(service.provider, service.kind)
+  }
 
   for _ in 0..60 {
     history.take_step(history.pick(steps))

@@ -2,7 +2,17 @@
 // or one slip would change both. Everything goes by name, and names are in lower case.
 import time { Date }
 
-pub data Service { name: Text, payer: Text, cents: Int, months: Int, needs: List<Text> }
+pub data Service {
+  name: Text,
+  kind: Text,
+  provider: Text,
+  listed_as: Text,
+  payer: Text,
+  cents: Int,
+  months: Int,
+  needs: List<Text>,
+}
+
 pub data Site { name: Text, client: Text, needs: List<Text> }
 
 data Debt { client: Text, cents: Int, charged_on: Date? = none }
@@ -104,6 +114,15 @@ pub fn Model.record(edit self, service: Service, expires: Date, whole: Int, paid
   true
 }
 
+// The services that an export is about, or none of them if the program has to refuse it.
+pub fn Model.exported(self, provider: Str, kind: Text?) -> List<Service> {
+  theirs = @services.filter(service => service.provider == provider)
+  if kind is some(named) { return theirs.filter(service => service.kind == named) }
+
+  domains = theirs.count(service => service.kind == "domain")
+  if domains == 0 or domains == theirs.size { theirs } else { [] }
+}
+
 pub fn Model.retract(edit self, service: Str) -> Bool {
   var renewals = copy (@known.get(service) else return false).renewals
   latest = renewals.pop() else {
@@ -182,8 +201,8 @@ pub fn Model.status(self) -> List<Text> {
     .map(service => {
       when = @expires(service.name).map(date => "{date} {time.days_between(@today, date)}")
       sites = @sites_down(service.name).size
-      line =
-        "{service.name} hosting {service.payer} {when else "unknown"} {sites} {@standing(service)}"
+      what = "{service.name} {service.kind} {service.payer}"
+      line = "{what} {when else "unknown"} {sites} {@standing(service)}"
       copy line.trim()
     })
 }
@@ -285,7 +304,8 @@ fn Model.message(self, payer: Str, due: [Service]) -> List<Text> {
   ]
 
   for service in due {
-    lines.push("* {level_names[@level_due(service)]}: {service.name} (hosting at host)")
+    level = level_names[@level_due(service)]
+    lines.push("* {level}: {service.listed_as} ({service.kind} at {service.provider})")
     lines.push(@expiry_line(service))
     lines.push(
       "it costs {cents_text(service.cents)} for {service.months.with_noun("month", "months")}."
