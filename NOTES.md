@@ -23,12 +23,10 @@
   reopens a later one instead. It prints what it reopened. The alternative is to number the charges.
 - **Does the week of silence start at `draft` or at `sent`?** At `draft`, which suits running `sent`
   late. If the mail itself goes out a week late, the next draft calls it unanswered at once.
-- **Can one provider list a domain and its hosting under the same name?** An export doesn't say which
-  kind it's about, so a hosting date under a domain's name renews the domain. For now, such a provider
-  needs two names in services.csv. The alternative is an option that names the kind.
 
 ## Rules that must always hold
-1. Only a later expiry date closes a renewal. A promise, an old export or a repeated one never does.
+1. Only a later expiry date for that very service closes its renewal. A promise, an old export or a
+   repeated one never does.
 2. Nothing lapses in silence: reminders keep coming, and get more urgent, until it's renewed.
 3. A client gets one message at a time, with only the most urgent reminder for each service, and
    nothing about other clients' sites.
@@ -42,8 +40,9 @@
   starts it afresh. What's owed under the old name stays on the list.
 - In the three CSV files, a column with an unknown heading is refused, and so is text under no
   heading, since either could hide a dependency.
-- A line of an export only counts for a service of the provider that was named. Other lines, and
-  that provider's services with no line, are reported and left alone.
+- A line of an export only counts for a service of the provider that was named, and of the kind if
+  one was. Other lines, and those services with no line, are reported and left alone. A kind that
+  the provider doesn't have is refused.
 - An export is refused whole if a tracked service's date can't be read, or if two of its lines
   disagree about one. A time of day and its zone are dropped.
 - A "Renewal Date" or "Next Due Date" column is taken as the expiry date unless another heading has

@@ -4,7 +4,7 @@ import printf
 import unicode
 import ./dates
 import ./evidence { Evidence }
-import ./inventory { Inventory, Service }
+import ./inventory { Inventory, Kind, Service }
 import ./problem { Problem }
 import ./sheet { Row, Sheet }
 
@@ -14,7 +14,7 @@ pub data Layout { name_column: Text? = none, date_column: Text? = none, dates: d
 pub data Export {
   evidence: List<Evidence>,
   unknown: List<Text>,  // lines that match no service
-  absent: List<Text>,   // the provider's services that have no line
+  absent: List<Text>,   // the services that it's about, but has no line for
 }
 
 const name_headings: [Str] = [
@@ -33,24 +33,30 @@ spec fn is_at(service: Service, provider: Str) -> Bool {
   unicode.name_key(service.provider) == unicode.name_key(provider)
 }
 
-// With no kind to go by, a line can't be told to be about a domain or about what's listed under it.
-spec fn is_covered(inventory: Inventory, at: Size, provider: Str) -> Bool {
-  inventory.services.get(at) is some(service)
-    and is_at(service, provider)
-    and every other in inventory.services {
-      not is_at(other, provider) or (other.kind == :domain) == (service.kind == :domain)
-    }
+// If no kind is named, an export can't be about both domains and other services.
+spec fn is_covered(inventory: Inventory, at: Size, provider: Str, kind: Kind?) -> Bool {
+  service = inventory.services.get(at) else return false
+  if kind is some(named) { return is_at(service, provider) and service.kind == named }
+  is_at(service, provider) and every other in inventory.services {
+    not is_at(other, provider) or (other.kind == :domain) == (service.kind == :domain)
+  }
 }
 
-// Only `provider`'s services are matched. A host often lists a plan under its domain's name, and
-// that date mustn't pass for the domain's.
-pub fn read(inventory: Inventory, provider: Str, export: Sheet, layout: Layout) -> Export {
+// Only `provider`'s services are matched, and only those of `kind` if it's given. A host often
+// lists a plan under its domain's name, and that date mustn't pass for the domain's.
+pub fn read(
+  inventory: Inventory,
+  provider: Str,
+  kind: Kind?,
+  export: Sheet,
+  layout: Layout,
+) -> Export {
   // A date is only evidence for a service that the export is about.
   claim if succeeds {
-    every evidence in result.evidence { is_covered(inventory, evidence.service, provider) }
+    every evidence in result.evidence { is_covered(inventory, evidence.service, provider, kind) }
   }
 
-  services = services_of(inventory, provider)
+  services = services_of(inventory, provider, kind)
   name_column = find_column(export, layout.name_column, name_headings, "--name-column")
   date_column = find_date_column(export, layout.date_column)
 
@@ -84,21 +90,33 @@ pub fn read(inventory: Inventory, provider: Str, export: Sheet, layout: Layout) 
   Export { evidence: found.values(), unknown, absent }
 }
 
-// Returns the provider's services, by the key of what its export calls them.
-fn services_of(inventory: Inventory, provider: Str) -> Map<Text, Size> {
+// Returns the services that an export is about, by the key of what it calls them.
+fn services_of(inventory: Inventory, provider: Str, kind: Kind?) -> Map<Text, Size> {
   claim if succeeds {
-    every _, at in result { is_covered(inventory, at, provider) }
+    every _, at in result { is_covered(inventory, at, provider, kind) }
+  }
+
+  theirs = inventory.services.filter(service => service.is_from(provider))
+  if kind is none
+      and theirs.any(service => service.kind == :domain)
+      and theirs.any(service => service.kind != :domain) {
+    fail Problem {
+      message: "{provider} has domains and other services, so use --kind to say which this export is about",
+    }
   }
 
   var services = Map<Text, Size>()
   for at, service in inventory.services {
-    if unicode.name_key(service.provider) == unicode.name_key(provider) {
+    invariant every _, known in services { is_covered(inventory, known, provider, kind) }
+
+    if service.is_from(provider) and (kind is none or kind == service.kind) {
       services[unicode.name_key(service.listed_as)] = at
     }
   }
 
   if services.is_empty() {
-    fail Problem { message: "no service in services.csv has the provider {provider}" }
+    what = kind?.name else "service"
+    fail Problem { message: "no {what} in services.csv has the provider {provider}" }
   }
 
   services

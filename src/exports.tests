@@ -12,7 +12,7 @@ fn sample() -> Inventory {
 }
 
 fn read_csv(provider: Str, text: Str, layout: Layout = Layout {}) -> Export {
-  read(sample(), provider, sheet.parse("x.csv", text), layout)
+  read(sample(), provider, none, sheet.parse("x.csv", text), layout)
 }
 
 fn dates_in(export: Export) -> List<Text> {

@@ -24,6 +24,10 @@ pub data Service {
   needs: List<Size>,
 }
 
+pub fn Service.is_from(self, provider: Str) -> Bool {
+  unicode.name_key(@provider) == unicode.name_key(provider)
+}
+
 pub type Inventory {
   pub readonly clients: List<Client>,
   pub readonly services: List<Service>,

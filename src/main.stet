@@ -13,7 +13,7 @@ import ./evidence { Evidence }
 import ./exports
 import ./follow_up
 import ./impact
-import ./inventory { Inventory }
+import ./inventory { Inventory, Kind }
 import ./money
 import ./problem { Problem }
 import ./reports
@@ -58,6 +58,7 @@ data AnswerOptions {
 }
 
 data ImportOptions {
+  kind: Kind?,          // the kind of service that the export is about
   name_column: Text?,   // the column that names each service, if it isn't obvious
   date_column: Text?,   // the column of expiry dates, if it isn't obvious
   dates: dates.Order?,  // how to read a date such as 3/4/2027
@@ -65,7 +66,7 @@ data ImportOptions {
 
 Command is cli.Cli { import_ as "import" }
 RecordOptions is cli.Cli { paid as "--paid AMOUNT" }
-ImportOptions is cli.Cli { dates as "--dates" }
+ImportOptions is cli.Cli { kind as "--kind", dates as "--dates" }
 
 Options is cli.Cli {
   dir as "-C --dir DIR", today as "--today DATE", command as "COMMAND"
@@ -114,7 +115,7 @@ fn Desk.import_export(self, provider: Str, file: cli.File, how: ImportOptions) -
   }
 
   rows = sheet.parse("{file}", io.read_text(file.path()))
-  export = exports.read(@inventory, provider, rows, layout)
+  export = exports.read(@inventory, provider, how.kind, rows, layout)
   @enter(export.evidence) + export.mismatches()
 }
 

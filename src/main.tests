@@ -146,6 +146,22 @@ test "a hosting export doesn't renew a domain" with scenarios {
   })
 }
 
+test "--kind limits an import to one kind, which the provider has to have" with scenarios {
+  at_allco("Basic plan", () => {
+    expect on("2027-01-07", "import Allco hosting.csv --kind hosting") == """
+      ann-hosting: not in this export
+      a.example: skipped, as services.csv doesn't list it
+      """
+    expect run_command("import Allco hosting.csv --kind license")
+      == refused("no license in services.csv has the provider Allco")
+    expect run_command("import Allco hosting.csv --kind mail").exit_code == 2
+    expect subjects_on("2027-01-07") == "Urgent"
+
+    expect on("2027-01-07", "import Allco hosting.csv --kind domain")
+      == "ann-domain: renewed from 2027-01-12 to 2027-09-01, with nothing to charge back"
+  })
+}
+
 test "a client gets one message, with the most urgent service first" with scenarios {
   in_example(() => {
     _ = output_of("record acme-domain 2027-01-30")

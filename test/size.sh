@@ -21,9 +21,10 @@ awk 'BEGIN {
 }'
 
 run() { "$PROGRAM" --today 2027-01-06 "$@" > output; }
+import_all() { for kind in domain hosting license; do run import P "$1" --kind $kind; done; }
 start=$(date +%s)
 
-run import P first.csv
+import_all first.csv
 run status
 [ "$(wc -l < output)" -eq 6002 ]
 run impact host
@@ -32,7 +33,7 @@ run draft
 [ "$(grep -c '^To: ' output)" -eq 1001 ]
 run sent
 run answered domain7
-run import P second.csv
+import_all second.csv
 run owed
 grep -qx 'Total to charge back: 31000.01' output
 run charged client0
