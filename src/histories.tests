@@ -28,12 +28,19 @@ fn History.some_services(edit self, odds: Int) -> List<Text> {
   service_names.filter(_ => @one_in(odds))
 }
 
+// A domain is listed under the next service's name, so that the two may share it.
+fn listed_name(name: Str, kind: Str) -> Text {
+  at = service_names.find_where(other => other == name) else panic("that's a service's name")
+  "{service_names[if kind == "domain" { (at + 1) % service_names.size } else { at }]} plan"
+}
+
 fn History.new_service(edit self, name: Str) -> Service {
+  kind = @pick(kinds)
   Service {
     name,
-    kind: @pick(kinds),
+    kind,
     provider: @pick(providers),
-    listed_as: "{name} plan",
+    listed_as: listed_name(name, kind),
     payer: if @one_in(2) { "me" } else { @pick(@model.clients) },
     cents: @pick(prices),
     months: @pick(terms),

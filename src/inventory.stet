@@ -107,12 +107,14 @@ fn read_site(row: Row, names: Names) -> Site {
 }
 
 fn read_services(list: Sheet, names: Names) -> List<Service> {
-  var services = List<Service>(), listings = Set<(Text, Text)>()
+  var services = List<Service>(), listings = Set<(Text, Text, Bool)>()
   for row in list.rows {
     service = read_service(row, names)
 
-    // Otherwise one line of an export would be evidence for two services.
-    if not listings.add((unicode.name_key(service.provider), unicode.name_key(service.listed_as))) {
+    // Otherwise one line of an export would be evidence for two services. Domains are never
+    // imported along with other kinds, so a domain may share its name with one of those.
+    provider = unicode.name_key(service.provider)
+    if not listings.add((provider, unicode.name_key(service.listed_as), service.kind == :domain)) {
       fail row.problem("{service.provider} already has a service listed as {service.listed_as}")
     }
 

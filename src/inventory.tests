@@ -64,9 +64,17 @@ test "prices are accepted just if they show at most one currency" (signs: List<S
 
 test "two services can't share a line of a provider's export" {
   twice = "service,kind,provider,listed_as,paid_by,price,months\n"
-    + "web,hosting,H,a.example,me,1,1\ndns,domain,h,A.example,me,1,1\n"
+    + "web,hosting,H,a.example,me,1,1\ndns,license,h,A.example,me,1,1\n"
   expect refusal(clients, twice, sites)
     == "services.csv: line 3: h already has a service listed as A.example"
+}
+
+test "only a domain and one service of another kind can share a listed name" (kinds: List<Kind>) {
+  var listed = "service,kind,provider,listed_as,paid_by,price,months\n"
+  for at, kind in kinds { listed.add("s{at},{kind.name},H,a.example,me,1,1\n") }
+
+  is_allowed = kinds.size <= 1 or (kinds.size == 2 and kinds.count(kind => kind == :domain) == 1)
+  expect (refusal(clients, listed, "site,client,needs") == "accepted") == is_allowed
 }
 
 test "mistakes in the other files are refused" {

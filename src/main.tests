@@ -162,6 +162,15 @@ test "--kind limits an import to one kind, which the provider has to have" with 
   })
 }
 
+test "a domain and its hosting may be listed under one name" with scenarios {
+  at_allco("a.example", () => {
+    expect run_command("--today 2027-01-07 import Allco hosting.csv").exit_code == 1
+    expect on("2027-01-07", "import Allco hosting.csv --kind hosting")
+      == "ann-hosting: now tracked, expires 2027-09-01"
+    expect output_of("history ann-domain") == "ann-domain expires 2027-01-12."
+  })
+}
+
 test "a client gets one message, with the most urgent service first" with scenarios {
   in_example(() => {
     _ = output_of("record acme-domain 2027-01-30")
