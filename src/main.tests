@@ -171,6 +171,25 @@ test "a domain and its hosting may be listed under one name" with scenarios {
   })
 }
 
+test "a placeholder date in an export is skipped, and the other lines are entered" with scenarios {
+  in_example(() => {
+    _ = on("2027-01-07", "import hostwell hostwell-january.csv --dates dmy")
+    write_file("export.csv", "Product,Expires\nVPS 2,9999-12-31\nControl panel,2027-03-15\n")
+    expect on("2027-01-07", "import Hostwell export.csv") == """
+      studio-hosting: skipped 9999-12-31, which is over 4000 days away
+      panel-license: renewed from 2027-02-15 to 2027-03-15, for 10.00
+        Acme Bakery: 3.34
+        Birch Dental: 3.33
+        Cedar Yoga: 3.33
+      """
+    expect subjects_on("2027-01-07") == "Reminder"
+    expect run_command("--today 2027-01-07 record studio-hosting 9999-12-31") == refused(
+      "9999-12-31 is over 4000 days away, so use --paid to say what you paid for studio-hosting"
+    )
+    expect output_of("owed").ends_with("Total to charge back: 10.00")
+  })
+}
+
 test "a client gets one message, with the most urgent service first" with scenarios {
   in_example(() => {
     _ = output_of("record acme-domain 2027-01-30")
