@@ -13,7 +13,8 @@ import ./track { Renewal, Track, is_uncharged }
 pub data Evidence {
   service: Size,
   expires: Date,
-  paid: Money? = none,  // what the freelancer says that she paid, whoever usually pays
+  paid: Money? = none,     // what the freelancer says that she paid, whoever usually pays
+  is_typed: Bool = false,  // she gave the date herself, so it isn't a provider's placeholder
 }
 
 spec fn follows_evidence(
@@ -61,6 +62,8 @@ pub fn enter(edit ledger: Ledger, inventory: Inventory, found: [Evidence], today
   text
 }
 
+spec fn is_far_off(date: Date, today: Date) -> Bool { time.days_between(today, date) > 4000 }
+
 spec fn is_billed(renewal: Renewal, cost: Money, clients: [Text]) -> Bool {
   bill = renewal.bill else return cost == 0
   bill.cost == cost
@@ -78,6 +81,18 @@ fn enter_one(
   spec key = key_of(service)
   claim every other: Text {
     other == key or ledger.tracks.get(other) == (old ledger).tracks.get(other)
+  }
+
+  // No export can put off a service's reminders for over 4,000 days.
+  claim if is_far_off(evidence.expires, today) and not evidence.is_typed {
+    ledger.tracks.get(key) == (old ledger).tracks.get(key)
+  }
+
+  // Nobody is billed for such a date, unless she says what she paid.
+  claim if is_far_off(evidence.expires, today)
+      and evidence.paid is none
+      and ledger.tracks.get(key)?.renewals.last() is some(latest) {
+    latest.bill is none or ledger.tracks.get(key) == (old ledger).tracks.get(key)
   }
 
   // A date is only refused for a --paid that has no renewal, or for a cost that's too large.

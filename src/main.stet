@@ -96,7 +96,8 @@ fn run(options: Options) -> Text {
     :import_(provider, file, how) => desk.import_export(provider, file, how)
     :record(name, expires, extra) => {
       paid = extra.paid?.amount
-      desk.enter([Evidence { service: inventory.find_service(name), expires, paid }])
+      service = inventory.find_service(name)
+      desk.enter([Evidence { service, expires, paid, is_typed: true }])
     }
     :retract(name) => desk.retract(name)
     :draft => desk.draft()
