@@ -14,10 +14,6 @@
   term is then free. So free extensions that add up to half a term are billed too, unless they're
   entered with `--paid 0`. And if a provider keeps charging in full for terms that are over a week
   short, one of them will in the end need `--paid`. The alternative is to charge by the day.
-- **Should a date that's very far off be refused?** It's taken as it stands. A provider's 9999-12-31
-  for "never" ends the reminders and bills thousands of terms, until it's retracted, and the next
-  import brings it back. The alternative is a limit, such as ten years, beyond which only `record`
-  is believed.
 - **Should `--undo` take back one `charged`, and not one day's?** Marks only have a date. So it also
   reopens a real charge from the same day, and after a `charged` that was back-dated by `--today`, it
   reopens a later one instead. It prints what it reopened. The alternative is to number the charges.

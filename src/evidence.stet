@@ -17,6 +17,9 @@ pub data Evidence {
   is_typed: Bool = false,  // she gave the date herself, so it isn't a provider's placeholder
 }
 
+// Beyond this, a date may well be a placeholder, such as 9999-12-31 for "never".
+const max_days_ahead = 4000
+
 spec fn follows_evidence(
   now: Ledger,
   before: Ledger,
@@ -62,8 +65,6 @@ pub fn enter(edit ledger: Ledger, inventory: Inventory, found: [Evidence], today
   text
 }
 
-spec fn is_far_off(date: Date, today: Date) -> Bool { time.days_between(today, date) > 4000 }
-
 spec fn is_billed(renewal: Renewal, cost: Money, clients: [Text]) -> Bool {
   bill = renewal.bill else return cost == 0
   bill.cost == cost
@@ -84,32 +85,37 @@ fn enter_one(
   }
 
   // No export can put off a service's reminders for over 4,000 days.
-  claim if is_far_off(evidence.expires, today) and not evidence.is_typed {
-    ledger.tracks.get(key) == (old ledger).tracks.get(key)
-  }
+  spec is_far = time.days_between(today, evidence.expires) > 4000
+  spec is_doubted = is_far and not evidence.is_typed
+  claim if is_doubted { ledger.tracks.get(key) == (old ledger).tracks.get(key) }
 
   // Nobody is billed for such a date, unless she says what she paid.
-  claim if is_far_off(evidence.expires, today)
+  claim if is_far
       and evidence.paid is none
       and ledger.tracks.get(key)?.renewals.last() is some(latest) {
     latest.bill is none or ledger.tracks.get(key) == (old ledger).tracks.get(key)
   }
 
-  // A date is only refused for a --paid that has no renewal, or for a cost that's too large.
+  // A date is only refused for a --paid that has no renewal, for a far-off renewal of her own that
+  // has no --paid, or for a cost that's too large.
   claim fails
     == if (old ledger).tracks.get(key) is some(was) {
-      if evidence.paid is none {
-        cents_due(service, was, evidence.expires) > Int.max_value()
+      if evidence.expires <= was.expires {
+        evidence.paid is not none
       } else {
-        evidence.expires <= was.expires
+        not is_doubted
+          and evidence.paid is none
+          and service.payer == :me
+          and (is_far or cents_due(service, was, evidence.expires) > Int.max_value())
       }
     } else {
-      evidence.paid is not none
+      not is_doubted and evidence.paid is not none
     }
 
-  // A later date adds one renewal, whose bill is for what she paid, or else for the usual cost.
+  // Any other later date adds one renewal, whose bill is for what she paid, or else for the usual
+  // cost.
   claim if (old ledger).tracks.get(key) is some(was) {
-    if fails or evidence.expires <= was.expires {
+    if fails or is_doubted or evidence.expires <= was.expires {
       ledger.tracks.get(key) == was
     } else {
       ledger.tracks.get(key) is some(now)
@@ -120,12 +126,25 @@ fn enter_one(
     }
   } else {
     fails
+      or is_doubted
       or (ledger.tracks.get(key) is some(now)
         and now.expires == evidence.expires
         and now.renewals.is_empty())
   }
 
   expires = evidence.expires
+  known = ledger.track(service)?.expires
+  if time.days_between(today, expires) > max_days_ahead
+      and (known is not some(date) or expires > date) {
+    too_far = "over {max_days_ahead} days away"
+    if not evidence.is_typed { return "skipped {expires}, which is {too_far}" }
+    if known is not none and service.payer == :me and evidence.paid is none {
+      fail Problem {
+        message: "{expires} is {too_far}, so use --paid to say what you paid for {service.name}",
+      }
+    }
+  }
+
   edit track = ledger.tracks.get(key_of(service)) else {
     if evidence.paid is not none {
       fail Problem { message: "--paid needs a renewal, so record the previous expiry date first" }

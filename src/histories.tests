@@ -129,6 +129,10 @@ fn later(date: Date, days: Int) -> Date { date.plus_days(days) else panic("histo
 
 // Returns a date that a provider might show, and how many whole terms it adds.
 fn History.new_expiry(edit self, service: Service) -> (Date, Int) {
+  if @one_in(12) {
+    return (later(@model.today, @pick([4000, 4001, 4001, 9000])), 0)
+  }
+
   known = @model.expires(service.name) else return (later(@model.today, @rng.below(45) - 5), 0)
   match @rng.below(8) {
     0 => (later(known, -1 - @rng.below(400)), 0)
@@ -157,7 +161,7 @@ fn History.import_export(edit self, provider: Str, kind: Text?) {
   others = @model.services.filter(other => exported.all(own => own.listed_as != other.listed_as))
 
   var export = "name,expires\n"
-  var entered = List<Text>(), absent = List<Text>(), skipped = List<Text>()
+  var entered = List<Text>(), far = List<Text>(), absent = List<Text>(), skipped = List<Text>()
   for service in exported {
     if @one_in(3) {
       absent.push("{service.name}: not in this export")
@@ -166,8 +170,12 @@ fn History.import_export(edit self, provider: Str, kind: Text?) {
 
     (expires, count) = @new_expiry(service)
     export.add("{@any_case(service.listed_as)},{expires}\n")
-    _ = @model.record(service, expires, count, none)
     entered.push(service.name)
+    if @model.is_far_news(service, expires) {
+      far.push("{service.name}: skipped {expires}, which is over 4000 days away")
+    } else {
+      _ = @model.record(service, expires, count, none)
+    }
   }
 
   for other in others {
@@ -184,6 +192,7 @@ fn History.import_export(edit self, provider: Str, kind: Text?) {
   // Each line of the export gets one line, apart from those for the clients' shares.
   told = lines.filter(line => not client_names.has(line.cut(':').0))
   expect told[..entered.size].map(line => copy line.cut(':').0) == entered
+  expect told[..entered.size].filter(line => line.contains("skipped")) == far
   expect told[entered.size..] == absent + skipped
 }
 

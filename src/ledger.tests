@@ -85,8 +85,9 @@ test "any history agrees with the model" (steps: List<Step>) {
           [Evidence { service, expires: date(expires) }],
           date(today),
         )
-        if years > 0 { model[service] = Modeled { expires } }
-        if years > 0 and service == 0 {
+        is_renewed = years > 0 and expires - today <= 4000
+        if is_renewed { model[service] = Modeled { expires } }
+        if is_renewed and service == 0 {
           bob_owes += 10001 * years / 2
           ann_owes += 10001 * years - 10001 * years / 2
         }

@@ -190,6 +190,35 @@ test "a placeholder date in an export is skipped, and the other lines are entere
   })
 }
 
+test "an export is believed up to 4,000 days ahead, and record beyond that" with scenarios {
+  in_example(() => {
+    write_file("export.csv", "Product,Expires\nVPS 2,2037-12-20\nControl panel,2037-12-21\n")
+    expect on("2027-01-07", "import Hostwell export.csv") == """
+      studio-hosting: now tracked, expires 2037-12-20
+      panel-license: skipped 2037-12-21, which is over 4000 days away
+      """
+    expect on("2027-01-07", "record panel-license 2037-12-21")
+      == "panel-license: now tracked, expires 2037-12-21"
+    expect on("2027-01-07", "record studio-hosting 9999-12-31 --paid 900")
+      .starts_with("studio-hosting: renewed from 2037-12-20 to 9999-12-31, for 900.00\n")
+
+    // These dates neither start tracking nor renew, so there's nothing to skip.
+    write_file("export.csv", "Product,Expires\nVPS 2,2099-01-01\nControl panel,2037-12-21\n")
+    expect on("2027-01-07", "import Hostwell export.csv") == """
+      studio-hosting: ignored 2099-01-01, which is before the known expiry 9999-12-31
+      panel-license: unchanged, expires 2037-12-21
+      """
+  })
+}
+
+test "a client's lifetime license is recorded without --paid" with scenarios {
+  in_example(() => {
+    _ = on("2027-01-07", "record shop-plugin 2027-01-18")
+    expect on("2027-01-07", "record shop-plugin 9999-12-31")
+      == "shop-plugin: renewed from 2027-01-18 to 9999-12-31, with nothing to charge back"
+  })
+}
+
 test "a client gets one message, with the most urgent service first" with scenarios {
   in_example(() => {
     _ = output_of("record acme-domain 2027-01-30")
@@ -410,7 +439,7 @@ test "a renewal costs the listed price for each term, and a small shift costs no
       .ends_with("for 16.50, which no client shares")
 
     edit_services("16.50", "90000000000000000")
-    expect run_command("record cedar-domain 2040-08-16")
+    expect run_command("--today 2030-08-16 record cedar-domain 2040-08-16")
       == refused("the cost of cedar-domain is too large")
   })
 }
@@ -469,7 +498,11 @@ test "time that --paid covered isn't billed again" with scenarios {
 
 test "a term that was billed past the calendar's end isn't billed again" with scenarios {
   in_example(() => {
-    expect owed_after("9999-01-01 9999-08-01 9999-12-31") == "Total to charge back: 16.50"
+    for day in ["01-01", "08-01", "12-31"] {
+      _ = on("9999-01-01", "record cedar-domain 9999-{day}")
+    }
+
+    expect output_of("owed").ends_with("Total to charge back: 16.50")
   })
 }
 
@@ -594,7 +627,7 @@ test "--undo takes back only the latest day's charges" with scenarios {
 test "retracting a wrong date brings the reminders back, and drops its bill" with scenarios {
   in_example(() => {
     _ = output_of("record cedar-domain 2027-01-10")
-    _ = output_of("record cedar-domain 2208-01-10")
+    _ = output_of("record cedar-domain 2208-01-10 --paid 16.50")
     expect subjects_on("2027-01-06") == ""
     expect output_of("retract cedar-domain")
       == "cedar-domain: took back 2208-01-10 and anything owed for it, and expires 2027-01-10"

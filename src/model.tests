@@ -78,6 +78,12 @@ fn paid_until(service: Service, known: Known) -> Date {
   max(latest.to, was.plus_months(terms * service.months) else panic("histories are short"))
 }
 
+// True if this date would start tracking or renew, and is over 4,000 days after today.
+pub fn Model.is_far_news(self, service: Service, expires: Date) -> Bool {
+  if @expires(service.name) is some(known) and expires <= known { return false }
+  expires.day_number() - @today.day_number() > 4000
+}
+
 // `whole` is how many whole terms the caller added to make `expires`. Each command of the model
 // returns false if the program has to refuse it.
 pub fn Model.record(edit self, service: Service, expires: Date, whole: Int, paid: Int?) -> Bool {
@@ -87,6 +93,7 @@ pub fn Model.record(edit self, service: Service, expires: Date, whole: Int, paid
   }
 
   if expires <= from { return paid is none }
+  if @is_far_news(service, expires) and service.payer == "me" and paid is none { return false }
 
   terms = if whole > 0 {
     whole
