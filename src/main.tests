@@ -624,6 +624,23 @@ test "--undo takes back only the latest day's charges" with scenarios {
   })
 }
 
+test "--undo takes back a mistake, and not a real charge of the same day or a later one"
+    with scenarios {
+  in_example(() => {
+    for date in ["2027-01-20", "2028-01-20"] { _ = on("2027-01-07", "record cedar-domain {date}") }
+    _ = on("2027-01-07", "charged 'Cedar Yoga'")
+    for date in ["2027-01-15", "2027-02-15"] { _ = on("2027-01-07", "record panel-license {date}") }
+
+    before = read_file("ledger.json")
+    _ = on(each("2027-01-07", "2027-01-02"), "charged 'Cedar Yoga'")
+    expect on("2027-01-07", "charged 'Cedar Yoga' --undo") == """
+      Owed again by Cedar Yoga: 3.33
+        panel-license  2027-01-15 to 2027-02-15  3.33  1/3 of 10.00
+      """
+    expect read_file("ledger.json") == before
+  })
+}
+
 test "retracting a wrong date brings the reminders back, and drops its bill" with scenarios {
   in_example(() => {
     _ = output_of("record cedar-domain 2027-01-10")
