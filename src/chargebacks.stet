@@ -207,6 +207,23 @@ pub fn undo_charged(edit ledger: Ledger, client: Str, service: Text?) -> Text {
   "Owed again by {marked[0].share.client}: {total(marked)}\n{itemize(ledger, marked)}"
 }
 
+// An `--undo` straight after `charged`, with the same service or with none, leaves every debt and
+// mark as it was.
+pub fn undo_reverses_charged(
+  edit ledger: Ledger,
+  client: Str,
+  service: Text?,
+  today: Date,
+  repeats_service: Bool,
+) {
+  claim if succeeds {
+    every place: Place { share_at(ledger, place) == share_at(old ledger, place) }
+  }
+
+  _ = mark_charged(edit ledger, client, service, today)
+  _ = undo_charged(edit ledger, client, if repeats_service { service } else { none })
+}
+
 fn for_service(service: Text?) -> Text { service.map(name => " for {name}") else "" }
 
 fn client_key(line: Line) -> Text { unicode.name_key(line.share.client) }
