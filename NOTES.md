@@ -14,9 +14,6 @@
   term is then free. So free extensions that add up to half a term are billed too, unless they're
   entered with `--paid 0`. And if a provider keeps charging in full for terms that are over a week
   short, one of them will in the end need `--paid`. The alternative is to charge by the day.
-- **Should `--undo` take back one `charged`, and not one day's?** Marks only have a date. So it also
-  reopens a real charge from the same day, and after a `charged` that was back-dated by `--today`, it
-  reopens a later one instead. It prints what it reopened. The alternative is to number the charges.
 - **Does the week of silence start at `draft` or at `sent`?** At `draft`, which suits running `sent`
   late. If the mail itself goes out a week late, the next draft calls it unanswered at once.
 
@@ -30,6 +27,7 @@
 5. What I paid stays on my list until I say that I've charged it back.
 6. A lapse shows every site that it would take down, however indirectly, and no others.
 7. A crash, a bad file or a second run never damages what the program remembers.
+8. `--undo` straight after `charged` leaves every debt and mark exactly as before that `charged`.
 
 ## Other rules
 - Names are matched without regard to case. A service's history goes by its name, so renaming one
@@ -59,7 +57,9 @@
   now. Days left over from a billed renewal are free. A whole term that's added at once is always
   billed.
 - If no client's site depends on a service, its cost is the freelancer's own.
-- Each `retract` takes back one more date, and each `--undo` one more day's marks.
+- Each `retract` takes back one more date.
+- Marks that were saved before runs of `charged` were numbered are taken back a day at a time, the
+  latest day first, and only after all newer marks.
 - After a `retract`, reminders go on from where they were before the wrong date, but a draft from
   then can't be marked as sent. Those that were about the wrong date are forgotten.
 - `charged CLIENT` marks all that the client owes at that moment, and prints it.

@@ -5,7 +5,15 @@ import time { Date }
 import ./inventory { Months }
 import ./money { Amount, Money }
 
-pub data Share { client: Text, amount: Money, charged_on: Date? = none }
+pub data Share {
+  client: Text,
+  amount: Money,
+  charged_on: Date? = none,
+  charge_run: Int? = none,  // none if it isn't charged back, or was before runs were numbered
+} where charge_run is none or charged_on is not none
+
+// One run of `charged`. A client's runs are numbered in order, since their dates may be in any.
+pub data Charge { on: Date, run: Int }
 
 // There are no shares if no client used the service, and then the cost is her own.
 pub type Bill { pub readonly cost: Money, pub readonly shares: List<Share> }
@@ -51,7 +59,9 @@ pub fn Bill.new(cost: Money, clients: [Text]) -> Bill {
   Bill { cost, shares }
 }
 
-pub fn Bill.set_charged(edit self, share: Size, on: Date?) { @shares[share].charged_on = on }
+pub fn Bill.set_charged(edit self, share: Size, charge: Charge?) {
+  @shares[share] = Share { ..@shares[share], charged_on: charge?.on, charge_run: charge?.run }
+}
 
 // The calendar repeats every 400 years, which gives the length of an average month.
 const months_in_cycle = 4800

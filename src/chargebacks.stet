@@ -2,7 +2,7 @@
 
 import time { Date }
 import unicode
-import ./bill { Share }
+import ./bill { Charge, Share }
 import ./ledger { Ledger }
 import ./money { Amount }
 import ./problem { Problem }
@@ -172,7 +172,7 @@ pub fn mark_charged(edit ledger: Ledger, client: Str, service: Text?, today: Dat
         == if share_at(old ledger, place) is some(share)
             and is_for(client, service, place.service, share)
             and share.charged_on is none {
-              Share { ..share, charged_on: today }
+              Share { ..share, charged_on: today, charge_run: next_run(old ledger, client) }
             } else {
               share_at(old ledger, place)
             }
@@ -184,27 +184,104 @@ pub fn mark_charged(edit ledger: Ledger, client: Str, service: Text?, today: Dat
     fail Problem { message: "{client} owes nothing{for_service(service)}" }
   }
 
-  set_charged(edit ledger, open, today)
+  set_charged(edit ledger, open, Charge { on: today, run: next_run(ledger, client) })
   "Charged back to {open[0].share.client}: {total(open)}\n{itemize(ledger, open)}"
 }
 
-// Takes back the marks that were made on the latest day.
+fn next_run(ledger: Ledger, client: Str) -> Int {
+  claim every place: Place {
+    if share_at(ledger, place) is some(share)
+        and is_for(client, none, place.service, share)
+        and share.charge_run is some(run) {
+      run < result
+    }
+  }
+
+  (latest_run(lines_of(ledger, client, none)) else 0) + 1
+}
+
+fn latest_run(lines: [Line]) -> Int? { lines.filter_map(line => line.share.charge_run).max() }
+
+// Marks with no run go by their day, and are older than all the others.
+spec fn was_marked_after(one: Share, other: Share) -> Bool {
+  if one.charge_run is some(run) { return other.charge_run is not some(its) or run > its }
+  other.charge_run is none
+    and one.charged_on is some(day)
+    and (other.charged_on is not some(its_day) or day > its_day)
+}
+
+spec fn is_latest_mark(share: Share, ledger: Ledger, client: Str, service: Text?) -> Bool {
+  share.charged_on is not none and every place: Place {
+    if share_at(ledger, place) is some(other) and is_for(client, service, place.service, other) {
+      not was_marked_after(other, share)
+    }
+  }
+}
+
+// Takes back what the client's latest `charged` marked. With a service, it takes back just that
+// service's marks, from the latest run that made any.
 pub fn undo_charged(edit ledger: Ledger, client: Str, service: Text?) -> Text {
   // It changes nothing but this client's marks.
   claim every place: Place {
     share_at(ledger, place) == share_at(old ledger, place)
       or (share_at(old ledger, place) is some(share)
         and is_for(client, service, place.service, share)
-        and share_at(ledger, place) == Share { ..share, charged_on: none })
+        and share_at(ledger, place) == Share { ..share, charged_on: none, charge_run: none })
   }
 
-  lines = lines_of(ledger, client, service)
-  latest = lines.filter_map(line => line.share.charged_on).max()
-    else fail Problem { message: "{client} wasn't charged{for_service(service)}" }
-  marked = lines.filter(line => line.share.charged_on == latest)
+  // It clears all of the latest marks, and no earlier one.
+  claim if succeeds {
+    every place: Place {
+      if share_at(old ledger, place) is some(share)
+          and is_for(client, service, place.service, share) {
+        (share_at(ledger, place) != share) == is_latest_mark(share, old ledger, client, service)
+      }
+    }
+  }
+
+  marked = last_marked(ledger, client, service)
+  if marked.is_empty() {
+    fail Problem { message: "{client} wasn't charged{for_service(service)}" }
+  }
 
   set_charged(edit ledger, marked, none)
   "Owed again by {marked[0].share.client}: {total(marked)}\n{itemize(ledger, marked)}"
+}
+
+fn last_marked(ledger: Ledger, client: Str, service: Text?) -> List<Line> {
+  claim every line in result {
+    share_at(ledger, line.place) == line.share
+      and is_for(client, service, line.place.service, line.share)
+      and is_latest_mark(line.share, ledger, client, service)
+  }
+
+  claim every place: Place {
+    if share_at(ledger, place) is some(share)
+        and is_for(client, service, place.service, share)
+        and is_latest_mark(share, ledger, client, service) {
+      result.has(Line { place, share })
+    }
+  }
+
+  latest_marks(lines_of(ledger, client, service))
+}
+
+fn latest_marks(lines: [Line]) -> List<Line> {
+  claim every line in result {
+    lines.has(line)
+      and line.share.charged_on is not none
+      and every other in lines { not was_marked_after(other.share, line.share) }
+  }
+
+  claim every line in lines {
+    result.has(line)
+      or line.share.charged_on is none
+      or any other in lines { was_marked_after(other.share, line.share) }
+  }
+
+  if latest_run(lines) is some(run) { return lines.filter(line => line.share.charge_run == run) }
+  day = lines.filter_map(line => line.share.charged_on).max() else return []
+  lines.filter(line => line.share.charged_on == day)
 }
 
 // An `--undo` straight after `charged`, with the same service or with none, leaves every debt and
@@ -246,26 +323,27 @@ fn lines_of(ledger: Ledger, client: Str, service: Text?) -> List<Line> {
   })
 }
 
-fn set_charged(edit ledger: Ledger, lines: [Line], on: Date?) {
+fn set_charged(edit ledger: Ledger, lines: [Line], charge: Charge?) {
   claim every place: Place {
     share_at(ledger, place)
-      == marked_if(lines.any(line => line.place == place), share_at(old ledger, place), on)
+      == marked_if(lines.any(line => line.place == place), share_at(old ledger, place), charge)
   }
 
-  for line in lines { set_one(edit ledger, line.place, on) }
+  for line in lines { set_one(edit ledger, line.place, charge) }
 }
 
-spec fn marked_if(is_marked: Bool, share: Share?, on: Date?) -> Share? {
-  if is_marked { Share { ..try share, charged_on: on } } else { share }
+spec fn marked_if(is_marked: Bool, share: Share?, charge: Charge?) -> Share? {
+  if not is_marked { return share }
+  Share { ..try share, charged_on: charge?.on, charge_run: charge?.run }
 }
 
-fn set_one(edit ledger: Ledger, place: Place, on: Date?) {
+fn set_one(edit ledger: Ledger, place: Place, charge: Charge?) {
   claim every other: Place {
-    share_at(ledger, other) == marked_if(other == place, share_at(old ledger, other), on)
+    share_at(ledger, other) == marked_if(other == place, share_at(old ledger, other), charge)
   }
 
   edit track = ledger.tracks.get(place.service) else panic("a line comes from a track")
-  track.set_charged(place.renewal, place.position, on)
+  track.set_charged(place.renewal, place.position, charge)
 }
 
 fn total(lines: [Line]) -> Amount {

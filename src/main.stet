@@ -46,7 +46,7 @@ type Command =
   | charged(client: Text, service: Text?, ChargeOptions)  // note that you charged a client back
 
 data ChargeOptions {
-  undo: Bool,  // put the latest day's charges back on the list
+  undo: Bool,  // take back the latest `charged` for this client
 }
 
 data RecordOptions {

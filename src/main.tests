@@ -613,7 +613,7 @@ test "later edits to the inventory don't change what's owed" with scenarios {
   })
 }
 
-test "--undo takes back only the latest day's charges" with scenarios {
+test "--undo takes back only the latest charge" with scenarios {
   with_hosting_renewed(() => {
     expect run_command("charged 'Cedar Yoga' --undo") == refused("Cedar Yoga wasn't charged")
     _ = on("2027-02-17", "charged 'Cedar Yoga' studio-hosting")
@@ -638,6 +638,55 @@ test "--undo takes back a mistake, and not a real charge of the same day or a la
         panel-license  2027-01-15 to 2027-02-15  3.33  1/3 of 10.00
       """
     expect read_file("ledger.json") == before
+  })
+}
+
+// Cedar Yoga owes 83.33 and 3.33 already. This adds a month of panel-license.
+fn add_month(expires: Str) { _ = on("2027-02-16", "record panel-license {expires}") }
+
+fn undone(service: Str = "") -> Text {
+  output_of("charged 'Cedar Yoga' {service} --undo").cut('\n').0.cut_text(": ").1
+    else panic("the first line has a total")
+}
+
+test "each --undo goes back one run, and with a service takes back just its marks" with scenarios {
+  with_hosting_renewed(() => {
+    _ = on("2027-03-03", "charged 'Cedar Yoga'")
+    add_month("2027-05-15")
+    _ = on("2027-03-02", "charged 'Cedar Yoga'")
+    add_month("2027-08-15")
+    _ = on("2027-03-01", "charged 'Cedar Yoga' panel-license")
+    _ = on("2027-03-01", "charged 'Birch Dental'")
+
+    expect undone("studio-hosting") == "83.33"
+    expect undone("panel-license") == "10.00"
+    expect undone() == "6.66"
+    expect undone() == "3.33"
+    expect run_command("charged 'Cedar Yoga' --undo") == refused("Cedar Yoga wasn't charged")
+    expect not output_of("owed").contains("Birch Dental")
+  })
+}
+
+// Cedar Yoga's marks for 1.00, 2.00 and 4.00 have only their day, and 8.00 is still owed.
+const ledger_with_no_runs = `
+  {"tracks": {"cedar-domain": {"name": "cedar-domain", "expires": "2027-01-20", "renewals": [
+    {"from": "2023-01-20", "to": "2024-01-20", "seen_on": "2024-01-01", "bill": {"cost": 1.00,
+      "shares": [{"client": "Cedar Yoga", "amount": 1.00, "charged_on": "2027-01-07"}]}},
+    {"from": "2024-01-20", "to": "2025-01-20", "seen_on": "2025-01-01", "bill": {"cost": 2.00,
+      "shares": [{"client": "Cedar Yoga", "amount": 2.00, "charged_on": "2027-01-06"}]}},
+    {"from": "2025-01-20", "to": "2026-01-20", "seen_on": "2026-01-01", "bill": {"cost": 4.00,
+      "shares": [{"client": "Cedar Yoga", "amount": 4.00, "charged_on": "2027-01-07"}]}},
+    {"from": "2026-01-20", "to": "2027-01-20", "seen_on": "2027-01-01", "bill": {"cost": 8.00,
+      "shares": [{"client": "Cedar Yoga", "amount": 8.00}]}}]}}}
+  `
+
+test "marks that were saved with no run go by their day, after all newer ones" with scenarios {
+  in_example(() => {
+    write_file("ledger.json", ledger_with_no_runs)
+    _ = on(each("2027-01-01", "2027-01-07", "2027-01-08"), "charged 'Cedar Yoga'")
+    expect undone() == "8.00"
+    expect undone() == "5.00"
+    expect undone() == "2.00"
   })
 }
 
@@ -739,6 +788,7 @@ table Concurrent | arguments: Str {
   sent           | "--today 2027-01-06 sent"
   answered       | "--today 2027-01-06 answered studio-hosting"
   charged        | "--today 2027-01-06 charged 'Cedar Yoga'"
+  undo           | "--today 2027-01-06 charged 'Cedar Yoga' --undo"
   retract        | "--today 2027-01-06 retract studio-hosting"
   record_new     | "--today 2027-01-06 record acme-domain 2027-02-01"
   renew          | "--today 2027-01-06 import hostwell hostwell-february.csv --dates dmy"

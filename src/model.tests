@@ -15,7 +15,8 @@ pub data Service {
 
 pub data Site { name: Text, client: Text, needs: List<Text> }
 
-data Debt { client: Text, cents: Int, charged_on: Date? = none }
+// `run` says which `charged` marked it, counting all of them from the start.
+data Debt { client: Text, cents: Int, run: Int? = none }
 data Renewal { from: Date, to: Date, cents: Int, debts: List<Debt>, talk: Talk? }
 data Known { expires: Date, renewals: List<Renewal> = [], talk: Talk? = none }
 
@@ -38,6 +39,7 @@ pub type Model {
   pub services: List<Service> = [],
   pub sites: List<Site> = [],
   known: Map<Text, Known> = Map(),
+  runs: Int = 0,
 }
 
 pub fn Model.new(today: Date, clients: [Text]) -> Model { Model { today, clients } }
@@ -137,19 +139,19 @@ pub fn Model.retract(edit self, service: Str) -> Bool {
     return true
   }
 
-  if latest.debts.any(debt => debt.charged_on is not none) { return false }
+  if latest.debts.any(debt => debt.run is not none) { return false }
   @known[service] = Known { expires: latest.from, renewals, talk: latest.talk }
   true
 }
 
 // Changes each of a client's marks that equals `was`, and returns the total of those shares.
-fn Model.remark(edit self, client: Str, service: Text?, was: Date?, now: Date?) -> Int {
+fn Model.remark(edit self, client: Str, service: Text?, was: Int?, now: Int?) -> Int {
   var total = 0
   for name, edit known in @known {
     for edit renewal in known.renewals {
       for edit debt in renewal.debts {
-        if debt.client == client and (service else name) == name and debt.charged_on == was {
-          debt.charged_on = now
+        if debt.client == client and (service else name) == name and debt.run == was {
+          debt.run = now
           total += debt.cents
         }
       }
@@ -161,20 +163,17 @@ fn Model.remark(edit self, client: Str, service: Text?, was: Date?, now: Date?) 
 
 // This and `undo` return the amount, which is 0 if the program has to refuse.
 pub fn Model.charge(edit self, client: Str, service: Text?) -> Int {
-  @remark(client, service, none, @today)
+  @runs += 1
+  @remark(client, service, none, @runs)
 }
 
 pub fn Model.undo(edit self, client: Str, service: Text?) -> Int {
-  var days = List<Date>()
-  for name, known in @known {
-    for debt in known.renewals.flat_map(renewal => renewal.debts) {
-      if debt.client == client and (service else name) == name and debt.charged_on is some(day) {
-        days.push(day)
-      }
-    }
+  for run in reverse 1..=@runs {
+    total = @remark(client, service, run, none)
+    if total > 0 { return total }
   }
 
-  @remark(client, service, days.max() else return 0, none)
+  0
 }
 
 // The lines that `owed` prints for these clients, without the notes such as "1/3 of 10.00".
@@ -184,9 +183,7 @@ pub fn Model.owed(self, everyone: [Text]) -> List<Text> {
     var items = List<Text>(), subtotal = 0
     for name, known in @known {
       for renewal in known.renewals {
-        for debt in renewal.debts.filter(
-          debt => debt.client == client and debt.charged_on is none
-        ) {
+        for debt in renewal.debts.filter(debt => debt.client == client and debt.run is none) {
           items.push("{name} {renewal.from} to {renewal.to} {cents_text(debt.cents)}")
           subtotal += debt.cents
         }

@@ -1,5 +1,5 @@
 import time { Date }
-import ./bill { Bill }
+import ./bill { Bill, Charge }
 import ./chase { Chase }
 import ./money { Money }
 import ./track { Track }
@@ -9,7 +9,7 @@ data Entry {
   expires: Date,
   cost: Money?,
   clients: List<Text>,
-  charged_on: Date?,
+  charge: Charge?,
   chase: Chase?,
 }
 
@@ -22,7 +22,7 @@ test "whatever is saved reads back the same" (entries: List<Entry>) {
     bill = entry.cost.map(cost => Bill.new(cost, entry.clients))
     if track.observe(entry.expires, entry.expires, bill) is some(renewal)
         and renewal.bill?.shares.first() is not none {
-      track.set_charged(track.renewals.size - 1, 0, entry.charged_on)
+      track.set_charged(track.renewals.size - 1, 0, entry.charge)
     }
 
     track.chase = entry.chase

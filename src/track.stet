@@ -2,7 +2,7 @@
 
 import json { Json }
 import time { Date }
-import ./bill { Bill }
+import ./bill { Bill, Charge }
 import ./chase { Chase }
 import ./inventory { Months }
 
@@ -132,10 +132,10 @@ spec fn has_same_debts(now: Bill?, before: Bill?) -> Bool {
   }
 }
 
-pub fn Track.set_charged(edit self, renewal: Size, share: Size, on: Date?) {
+pub fn Track.set_charged(edit self, renewal: Size, share: Size, charge: Charge?) {
   claim @expires == old @expires and @renewals.size == old @renewals.size
   claim every at, now in @renewals { has_same_debts(now.bill, (old @renewals)[at].bill) }
 
   edit bill = @renewals[renewal].bill else panic("only a renewal with a bill has shares")
-  bill.set_charged(share, on)
+  bill.set_charged(share, charge)
 }
