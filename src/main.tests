@@ -315,6 +315,19 @@ test "a reminder only counts once it's sent, and then silence escalates it" with
   })
 }
 
+test "the week of silence starts when a draft is sent" with scenarios {
+  in_example(() => {
+    _ = output_of("record acme-domain 2027-01-30")
+    expect subjects_on("2027-01-01") == "Notice"
+    _ = on("2027-01-08", "sent")
+    expect subjects_on("2027-01-08") == ""
+    expect subjects_on("2027-01-14") == ""
+    expect subjects_on("2027-01-15") == "Reminder"
+    expect on("2027-01-15", "draft").contains("The reminder of 2027-01-08 hasn't been answered.")
+    expect on("2027-01-15", "status").ends_with("notice on 2027-01-08, unanswered")
+  })
+}
+
 test "a message opens more firmly at each level" with scenarios {
   in_example(() => {
     _ = output_of("record acme-domain 2027-01-30")
