@@ -3,6 +3,7 @@
 import json { Json }
 import time { Date }
 import ./escalation { Level, Previous }
+import ./inventory { Months }
 
 // `promised` is the date by which the payer said that it would be renewed.
 pub data Answer { on: Date, promised: Date? = none }
@@ -51,6 +52,22 @@ pub fn Chase.mark_sent(edit self, today: Date) -> Bool {
   if @drafted is not some(draft) or draft.on > today { return false }
   @sent = @drafted.take()
   true
+}
+
+// For a week after she says that a reminder was sent, only the calendar can bring another.
+pub fn silence_takes_a_week(
+  chase: Chase,
+  sent_on: Date,
+  today: Date,
+  days_left: Int,
+  term: Months,
+) -> Bool {
+  claim result
+
+  var told = copy chase
+  if not told.mark_sent(sent_on) or time.days_between(sent_on, today) >= 7 { return true }
+  level = escalation.level_due(days_left, term, told.previous(today))
+  level is none or level == escalation.level_due(days_left, term, none)
 }
 
 pub fn Chase.note_answer(edit self, answer: Answer) {
