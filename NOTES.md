@@ -14,8 +14,6 @@
   term is then free. So free extensions that add up to half a term are billed too, unless they're
   entered with `--paid 0`. And if a provider keeps charging in full for terms that are over a week
   short, one of them will in the end need `--paid`. The alternative is to charge by the day.
-- **Does the week of silence start at `draft` or at `sent`?** At `draft`, which suits running `sent`
-  late. If the mail itself goes out a week late, the next draft calls it unanswered at once.
 
 ## Rules that must always hold
 1. Only a later expiry date for that very service closes its renewal. A promise, an old export or a
@@ -28,6 +26,7 @@
 6. A lapse shows every site that it would take down, however indirectly, and no others.
 7. A crash, a bad file or a second run never damages what the program remembers.
 8. `--undo` straight after `charged` leaves every debt and mark exactly as before that `charged`.
+9. Silence never raises a reminder until a week after I said that it was sent.
 
 ## Other rules
 - Names are matched without regard to case. A service's history goes by its name, so renaming one
@@ -42,8 +41,8 @@
 - A "Renewal Date" or "Next Due Date" column is taken as the expiry date unless another heading has
   "expir" or "until" in it. The program then asks which to use.
 - A service still works on its expiry date, and has expired on the day after.
-- A reminder is dated by its draft, and `sent` records the latest draft. One that's dated after
-  today can't be marked as sent, and doesn't count if it was.
+- `sent` records the latest draft, unless that's dated after today. A reminder whose `sent` is dated
+  after today doesn't count. Those that an earlier version dated by their draft keep that date.
 - When a service's payer changes, its reminders start afresh. If it's changed back before anything
   is drafted or answered for the new payer, they go on where they were.
 - An answer covers the reminders sent before it, and replaces any earlier promise. It's refused

@@ -12,7 +12,7 @@ pub data Reminder { level: Level, on: Date, is_answered: Bool = false }
 pub data Chase {
   payer: Text,                // the key of the payer's name
   drafted: Reminder? = none,  // doesn't count until the freelancer says that she has sent it
-  sent: Reminder? = none,     // the latest
+  sent: Reminder? = none,     // the latest, dated by the day on which she said so
   answer: Answer? = none,     // the latest, which may be to an earlier reminder
 }
 
@@ -50,7 +50,8 @@ pub fn Chase.previous(self, today: Date) -> Previous? {
 // Returns false if no draft was waiting. One that was made for a later day was only a look ahead.
 pub fn Chase.mark_sent(edit self, today: Date) -> Bool {
   if @drafted is not some(draft) or draft.on > today { return false }
-  @sent = @drafted.take()
+  @sent = Reminder { ..draft, on: today }
+  @drafted = none
   true
 }
 

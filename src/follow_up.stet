@@ -97,7 +97,7 @@ spec fn is_kept_or_sent(now: Ledger, before: Ledger, key: Text, today: Date) -> 
   drafted(now, key) is none
     and drafted(before, key) is some(draft)
     and draft.on <= today
-    and sent(now, key) == draft
+    and sent(now, key) == Reminder { ..draft, on: today }
 }
 
 spec fn is_kept_or_named(now: Ledger, before: Ledger, key: Text, payers: [Text]) -> Bool {
@@ -110,7 +110,8 @@ spec fn is_kept_or_named(now: Ledger, before: Ledger, key: Text, payers: [Text])
 pub fn mark_sent(edit ledger: Ledger, inventory: Inventory, payers: [Text], today: Date) -> Text {
   claim ledger.has_history_of(old ledger)
 
-  // Only the latest draft can be recorded as sent, just once, and not before its date.
+  // Only the latest draft can be recorded as sent, just once, and not before its date. It keeps
+  // its level, and is dated today.
   claim every key: Text { is_kept_or_sent(ledger, old ledger, key, today) }
 
   // A draft to someone who wasn't named stays unsent.

@@ -341,7 +341,7 @@ pub fn Model.mark_sent(edit self, payers: [Text]) -> List<Text> {
     @known[service.name].talk = Talk {
       ..talk,
       drafted: none,
-      sent: talk.drafted,
+      sent: talk.drafted.map(draft => Said { level: draft.level, on: @today }),
       is_answered: false,
     }
   }
