@@ -94,16 +94,46 @@ fn keep_reminder(edit ledger: Ledger, inventory: Inventory, service: Service, re
 
 spec fn is_kept_or_sent(now: Ledger, before: Ledger, key: Text, today: Date) -> Bool {
   if drafted(now, key) == drafted(before, key) { return sent(now, key) == sent(before, key) }
-  drafted(now, key) is none
+  was_recorded(now, before, key, today)
     and drafted(before, key) is some(draft)
     and draft.on <= today
-    and sent(now, key) == Reminder { ..draft, on: today }
 }
 
 spec fn is_kept_or_named(now: Ledger, before: Ledger, key: Text, payers: [Text]) -> Bool {
   payers.is_empty()
     or keeps_last_reminder(now, before, key)
     or any name in payers { payer_of(before, key) == unicode.name_key(name) }
+}
+
+// A draft about this service is waiting to be sent to its payer, whose key this is.
+spec fn is_waiting(ledger: Ledger, service: Service, payer: Text, today: Date) -> Bool {
+  payer_of(ledger, key_of(service)) == payer
+    and drafted(ledger, key_of(service)) is some(draft)
+    and draft.on <= today
+}
+
+spec fn is_asked_for(payer: Text, payers: [Text]) -> Bool {
+  payers.is_empty() or any name in payers { unicode.name_key(name) == payer }
+}
+
+spec fn was_recorded(now: Ledger, before: Ledger, key: Text, today: Date) -> Bool {
+  drafted(now, key) is none
+    and drafted(before, key) is some(draft)
+    and sent(now, key) == Reminder { ..draft, on: today }
+}
+
+spec fn is_done(
+  now: Ledger,
+  before: Ledger,
+  inventory: Inventory,
+  service: Service,
+  payers: [Text],
+  today: Date,
+) -> Bool {
+  payer = inventory.payer_key(service)
+  not is_waiting(before, service, payer, today)
+    or not is_asked_for(payer, payers)
+    or was_recorded(now, before, key_of(service), today)
 }
 
 // Marks the drafts to these payers as sent, or all the drafts if none is named.
@@ -117,10 +147,37 @@ pub fn mark_sent(edit ledger: Ledger, inventory: Inventory, payers: [Text], toda
   // A draft to someone who wasn't named stays unsent.
   claim every key: Text { is_kept_or_named(ledger, old ledger, key, payers) }
 
+  // Every waiting draft that it's asked for is recorded.
+  claim every service in inventory.services {
+    is_done(ledger, old ledger, inventory, service, payers, today)
+  }
+
+  // It's only refused if no draft is waiting, or none to someone who was named.
+  claim if fails {
+    (every service in inventory.services {
+      not is_waiting(old ledger, service, inventory.payer_key(service), today)
+    })
+      or any name in payers {
+        every service in inventory.services {
+          inventory.payer_key(service) != unicode.name_key(name)
+            or not is_waiting(old ledger, service, inventory.payer_key(service), today)
+        }
+      }
+  }
+
   wanted = Set.of(payers.map(name => unicode.name_key(name)))
   var marked = Set<Text>(), text = ""
-  for service in inventory.services {
+  for at, service in inventory.services {
     invariant every key: Text { is_kept_or_sent(ledger, old ledger, key, today) }
+    invariant every key: Text { payer_of(ledger, key) == payer_of(old ledger, key) }
+    invariant every key: Text {
+      drafted(ledger, key) == drafted(old ledger, key)
+        or (payer_of(old ledger, key) is some(told) and marked.has(told))
+    }
+
+    invariant every done in 0..at {
+      is_done(ledger, old ledger, inventory, inventory.services[done], payers, today)
+    }
 
     payer = inventory.payer_key(service)
     if not wanted.is_empty() and not wanted.has(payer) { continue }

@@ -328,6 +328,35 @@ test "the week of silence starts when a draft is sent" with scenarios {
   })
 }
 
+// Each payer has one domain, whose notice is drafted a week before it's sent.
+fn expect_all_are_sent(count: Size, are_named: Bool) {
+  var clients = "client,email\n", export = "domain,expires\n", recorded = List<Text>()
+  var services = "service,kind,provider,paid_by,price,months\n"
+  payers = List.filled_by(count, at => "payer{at}")
+  for payer in payers {
+    clients.add("{payer},{payer}@mail.example\n")
+    services.add("{payer}-domain,domain,Namely,{payer},14.00,12\n")
+    export.add("{payer}-domain,2027-01-30\n")
+    recorded.push("{payer}-domain: sent to {payer}")
+  }
+
+  write_file("clients.csv", clients)
+  write_file("services.csv", services)
+  write_file("sites.csv", "site,client,needs\n")
+  write_file("export.csv", export)
+  _ = on("2027-01-01", "import Namely export.csv")
+  _ = on("2027-01-01", "draft")
+
+  names = if are_named { payers.join(" ") } else { "" }
+  expect on("2027-01-08", "sent {names}") == recorded.join("\n")
+  expect on("2027-01-08", "draft") == "No reminders are due."
+  expect subjects_on("2027-01-15") == payers.map(_ => "Reminder").join(", ")
+}
+
+test "sent records every payer's draft, however many there are" with scenarios {
+  in_example(() => expect_all_are_sent(each(1, 7, 40), each(false, true)))
+}
+
 test "a message opens more firmly at each level" with scenarios {
   in_example(() => {
     _ = output_of("record acme-domain 2027-01-30")

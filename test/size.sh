@@ -32,12 +32,17 @@ grep -q 'take down 3,*000 sites' output
 run draft
 [ "$(grep -c '^To: ' output)" -eq 1001 ]
 run sent
+[ "$(wc -l < output)" -eq 6001 ]
+run draft
+grep -qx 'No reminders are due.' output
 run answered domain7
 import_all second.csv
 run owed
 grep -qx 'Total to charge back: 31000.01' output
 run charged client0
 grep -qx 'Charged back to client0: 31.01' output
+run charged client0 --undo
+grep -qx 'Owed again by client0: 31.01' output
 run history host
 run retract plugin9
 run record plugin9 2028-01-25 --paid 11
