@@ -1,19 +1,9 @@
 # Notes
 
 ## Open questions
-- **When is a reminder due?** The spec gives no schedule. We chose 30, 14, 7 and 2 days before
-  expiry and the day after it, and a week of silence as "unanswered".
-- **How is a shared cost divided?** We chose equal shares for each client, however many sites they
-  have. The alternative is a share for each site.
-- **Can several clients pay a provider directly?** We assume not. A service has one payer, and a
-  cost is only divided when the freelancer paid it.
-- **What did a renewal cost?** Exports seldom say. We take the listed price for each whole term that
-  was added, unless the evidence gives the amount. That is too much if a service lapsed for a whole
-  term or more and was then started afresh, so the amount is printed when it's recorded.
-- **Is half a term a renewal to charge for?** We say yes, at the full price, and the rest of that
-  term is then free. So free extensions that add up to half a term are billed too, unless they're
-  entered with `--paid 0`. And if a provider keeps charging in full for terms that are over a week
-  short, one of them will in the end need `--paid`. The alternative is to charge by the day.
+- **Should a message say "hasn't been answered" within the week?** The calendar can bring the next
+  level a few days after a late `sent`, or on the same day. That message still says that the last
+  reminder hasn't been answered, with its date. The alternative is to leave the line out for a week.
 
 ## Rules that must always hold
 1. Only a later expiry date for that very service closes its renewal. A promise, an old export or a
@@ -29,6 +19,14 @@
 9. Silence never raises a reminder until a week after I said that it was sent.
 
 ## Other rules
+- Reminders are due 30, 14, 7 and 2 days before expiry and on the day after it, and a week of silence
+  counts as unanswered.
+- A service has one payer, and its cost is only divided when the freelancer paid it. Each client has
+  an equal share, however many sites they have.
+- Where no amount is given, a renewal costs the listed price for each term that was added, even after
+  a lapse and restart, or for short terms. The amount is printed when it's recorded.
+- Half a term is billed at the full price, and the rest of that term is then free. So free extensions
+  that add up to half a term are billed too, unless they're entered with `--paid 0`.
 - Names are matched without regard to case. A service's history goes by its name, so renaming one
   starts it afresh. What's owed under the old name stays on the list.
 - In the three CSV files, a column with an unknown heading is refused, and so is text under no

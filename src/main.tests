@@ -563,6 +563,26 @@ test "--paid overrides the price and the payer, and is never silently dropped" w
   })
 }
 
+test "--paid corrects the bill for a plan that lapsed and was restarted" with scenarios {
+  in_example(() => {
+    _ = output_of("record panel-license 2027-01-15")
+    expect output_of("record panel-license 2027-07-15").contains(", for 60.00\n")
+    _ = output_of("retract panel-license")
+    _ = output_of("record panel-license 2027-07-15 --paid 10")
+    _ = output_of("record panel-license 2027-08-15")
+    expect output_of("owed").ends_with("Total to charge back: 20.00")
+  })
+}
+
+test "--paid corrects the bill for a short term that was charged in full" with scenarios {
+  in_example(() => {
+    expect owed_after("2027-01-01 2027-09-01 2028-05-01") == "Total to charge back: 16.50"
+    _ = output_of("retract cedar-domain")
+    _ = output_of("record cedar-domain 2028-05-01 --paid 16.50")
+    expect output_of("owed").ends_with("Total to charge back: 33.00")
+  })
+}
+
 test "1.250 isn't taken for 1.25" with scenarios {
   in_example(() => {
     _ = output_of("record cedar-domain 2027-08-15")
