@@ -1,9 +1,11 @@
 # Notes
 
 ## Open questions
-- **Should a message say "hasn't been answered" within the week?** The calendar can bring the next
-  level a few days after a late `sent`, or on the same day. That message still says that the last
-  reminder hasn't been answered, with its date. The alternative is to leave the line out for a week.
+- **May one export's prices have two currency signs, if services.csv shows none?** For now it's
+  refused, at the second sign, since shares of different services are added up. The alternative is
+  to compare each sign only with services.csv.
+- **Should `cost SERVICE 0` fix the clients of a renewal that never had a cost?** For now it changes
+  nothing, as `--paid 0` makes no shares either, and a later `cost` goes by the files of its day.
 
 ## Rules that must always hold
 1. Only a later expiry date for that very service closes its renewal. A promise, an old export or a
@@ -11,22 +13,27 @@
 2. Nothing lapses in silence: reminders keep coming, and get more urgent, until it's renewed.
 3. A client gets one message at a time, with only the most urgent reminder for each service, and
    nothing about other clients' sites.
-4. A shared cost is divided once, and the shares add up to the cent. Nobody is charged twice.
+4. What I've charged a client for a renewal, plus what `owed` lists for it, is exactly their share of
+   its latest cost. Those shares add up to that cost, to the cent. Nobody is charged twice.
 5. What I paid stays on my list until I say that I've charged it back.
 6. A lapse shows every site that it would take down, however indirectly, and no others.
 7. A crash, a bad file or a second run never damages what the program remembers.
-8. `--undo` straight after `charged` leaves every debt and mark exactly as before that `charged`.
+8. `--undo` straight after `charged` leaves every debt and charge exactly as before that `charged`.
 9. Silence never raises a reminder until a week after I said that it was sent.
+10. While a renewal stands, only `cost` changes its shares. It never changes an expiry date, a
+    reminder, another renewal's bill or a charge that I've made.
 
 ## Other rules
 - Reminders are due 30, 14, 7 and 2 days before expiry and on the day after it, and a week of silence
-  counts as unanswered.
+  counts as unanswered. A message only says that a reminder hasn't been answered from seven days
+  after its date.
 - A service has one payer, and its cost is only divided when the freelancer paid it. Each client has
   an equal share, however many sites they have.
-- Where no amount is given, a renewal costs the listed price for each term that was added, even after
-  a lapse and restart, or for short terms. The amount is printed when it's recorded.
+- Where no amount is given, a renewal costs the export's price, or else the listed one, for each term
+  that was added, even after a lapse and restart, or for short terms. The amount is printed when it's
+  recorded.
 - Half a term is billed at the full price, and the rest of that term is then free. So free extensions
-  that add up to half a term are billed too, unless they're entered with `--paid 0`.
+  that add up to half a term are billed too, unless `--paid` or `cost` makes them 0.
 - Names are matched without regard to case. A service's history goes by its name, so renaming one
   starts it afresh. What's owed under the old name stays on the list.
 - In the three CSV files, a column with an unknown heading is refused, and so is text under no
@@ -36,6 +43,9 @@
   the provider doesn't have is refused.
 - An export is refused whole if a tracked service's date can't be read, or if two of its lines
   disagree about one. A time of day and its zone are dropped.
+- With `--price-column`, the price of each service that I pay for is checked, even on a line that
+  renews nothing, and no other price is read. Two lines for a service agree if their amounts are
+  equal, where a blank cell is the listed price.
 - A "Renewal Date" or "Next Due Date" column is taken as the expiry date unless another heading has
   "expir" or "until" in it. The program then asks which to use.
 - A service still works on its expiry date, and has expired on the day after.
@@ -47,16 +57,22 @@
   before the day on which the service's first reminder is due.
 - Amounts are all in one currency, so a services.csv with two currency signs is refused. They have a
   point and no commas, and one with three places, such as 1.250, is refused.
-- Odd cents go to the clients who come first in clients.csv.
+- Odd cents go to the clients who came first in clients.csv when the renewal first had a cost.
 - A first term counts once at least half of it was added, and further terms only if they're whole,
   to within a week. A month is taken at its average length, so half a year is 183 days.
 - Time is counted from the end of what earlier renewals paid for, going by the `months` that's listed
   now. Days left over from a billed renewal are free. A whole term that's added at once is always
   billed.
-- If no client's site depends on a service, its cost is the freelancer's own.
+- If no client's site depends on a service, its cost is the freelancer's own. It stays so after a
+  `cost`, whoever depends on the service by then.
+- `cost` also corrects a service that has left services.csv, unless it would need the files to find
+  the renewal's clients.
 - Each `retract` takes back one more date.
-- Marks that were saved before runs of `charged` were numbered are taken back a day at a time, the
-  latest day first, and only after all newer marks.
+- An earlier version's mark is a charge of the whole share. Those that were saved before runs of
+  `charged` were numbered are taken back a day at a time, the latest day first, and only after all
+  newer charges.
 - After a `retract`, reminders go on from where they were before the wrong date, but a draft from
   then can't be marked as sent. Those that were about the wrong date are forgotten.
-- `charged CLIENT` marks all that the client owes at that moment, and prints it.
+- `charged CLIENT` settles all of the client's lines at that moment, credits included, even if they
+  add up to zero.
+- A share whose charges add up to zero still counts as charged, so its line ends "less 0.00 charged".
