@@ -17,7 +17,7 @@ pub Level is Json
 // The last reminder that the payer was sent about this expiry date.
 pub data Previous { level: Level, days_ago: Int, is_answered: Bool }
 
-const patience_days = 7
+pub const patience_days = 7
 
 // A service still works on its expiry date, when it has 0 days left.
 fn calendar_level(days_left: Int) -> Level {

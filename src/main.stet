@@ -136,7 +136,7 @@ fn Desk.draft(self) -> Text {
   storage.change_ledger(@folder, (edit ledger) => {
     planned = drafts.plan(@inventory, ledger, @today)
     follow_up.keep_drafts(edit ledger, @inventory, planned, @today)
-    wording.all_messages(@inventory, ledger, planned)
+    wording.all_messages(@inventory, ledger, planned, @today)
   })
 }
 

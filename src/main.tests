@@ -328,6 +328,20 @@ test "the week of silence starts when a draft is sent" with scenarios {
   })
 }
 
+test "a message only calls a reminder unanswered from seven days after it" with scenarios {
+  in_example(() => {
+    _ = output_of("record acme-domain 2027-01-30")
+    expect subjects_on("2027-01-01") == "Notice"
+    _ = on("2027-01-16", "sent")
+    for today in ["2027-01-16", "2027-01-22"] {
+      expect subjects_on(today) == "Reminder"
+      expect not on(today, "draft").contains("answered")
+    }
+
+    expect on("2027-01-23", "draft").contains("The reminder of 2027-01-16 hasn't been answered.")
+  })
+}
+
 // Each payer has one domain, whose notice is drafted a week before it's sent.
 fn expect_all_are_sent(count: Size, are_named: Bool) {
   var clients = "client,email\n", export = "domain,expires\n", recorded = List<Text>()

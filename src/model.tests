@@ -297,6 +297,7 @@ fn Model.recap(self, service: Service) -> Text? {
   if talk.promised is some(day) { return "renewal was promised by {day}, {unseen}" }
   if talk.sent is not some(sent) or sent.on > @today { return none }
   if talk.is_answered { return "the last reminder was answered, {unseen}" }
+  if @today.day_number() < sent.on.day_number() + 7 { return none }
   "the reminder of {sent.on} hasn't been answered."
 }
 

@@ -1,5 +1,6 @@
 // The text of the reminders.
 
+import time { Date }
 import ./chase { Chase }
 import ./drafts { Draft, Item }
 import ./escalation { Level }
@@ -14,8 +15,8 @@ table opening(level: Level) -> Str {
   :expired   => "Something has expired, and may stop working at any moment. Please renew it today."
 }
 
-pub fn all_messages(inventory: Inventory, ledger: Ledger, planned: [Draft]) -> Text {
-  var parts = planned.map(draft => message(inventory, draft))
+pub fn all_messages(inventory: Inventory, ledger: Ledger, planned: [Draft], today: Date) -> Text {
+  var parts = planned.map(draft => message(inventory, draft, today))
   if parts.is_empty() { parts.push("No reminders are due.\n") }
 
   // These can't be reminded about, so they mustn't pass for being in order.
@@ -28,10 +29,10 @@ pub fn all_messages(inventory: Inventory, ledger: Ledger, planned: [Draft]) -> T
   parts.join("\n{"-".repeat(72)}\n\n")
 }
 
-fn message(inventory: Inventory, draft: Draft) -> Text {
+fn message(inventory: Inventory, draft: Draft, today: Date) -> Text {
   level = draft.items[0].level
   subject = "Subject: {level.label}: {draft.items.size.with_noun("service", "services")} to renew"
-  items = draft.items.map(item => describe(item)).join("\n")
+  items = draft.items.map(item => describe(item, today)).join("\n")
 
   match draft.to {
     :me => "To: me\n{subject}\n\nYou pay for these yourself.\n\n{items}"
@@ -43,7 +44,7 @@ fn message(inventory: Inventory, draft: Draft) -> Text {
   }
 }
 
-fn describe(item: Item) -> Text {
+fn describe(item: Item, today: Date) -> Text {
   service = item.service
   var text =
     "* {item.level.label}: {service.listed_as} ({service.kind.name} at {service.provider})\n"
@@ -53,11 +54,11 @@ fn describe(item: Item) -> Text {
     text.add("  A lapse takes down: {item.sites.map(site => site.name).join(", ")}\n")
   }
 
-  if item.chase is some(chase) and recap(chase) is some(line) { text.add("  {line}\n") }
+  if item.chase is some(chase) and recap(chase, today) is some(line) { text.add("  {line}\n") }
   text
 }
 
-fn recap(chase: Chase) -> Text? {
+fn recap(chase: Chase, today: Date) -> Text? {
   if chase.answer is some(answer) and answer.promised is some(date) {
     return "Renewal was promised by {date}, but I haven't seen a later expiry date yet."
   }
@@ -67,6 +68,8 @@ fn recap(chase: Chase) -> Text? {
     return "The last reminder was answered, but I haven't seen a later expiry date yet."
   }
 
+  // The calendar can bring the next reminder before the payer has had time to answer.
+  if time.days_between(sent.on, today) < escalation.patience_days { return none }
   "The reminder of {sent.on} hasn't been answered."
 }
 
