@@ -13,6 +13,7 @@ import ./track { Renewal, Track, is_uncharged }
 pub data Evidence {
   service: Size,
   expires: Date,
+  price: Money? = none,    // for one term, in place of the listed price
   paid: Money? = none,     // what the freelancer says that she paid, whoever usually pays
   is_typed: Bool = false,  // she gave the date herself, so it isn't a provider's placeholder
 }
@@ -106,7 +107,7 @@ fn enter_one(
         not is_doubted
           and evidence.paid is none
           and service.payer == :me
-          and (is_far or cents_due(service, was, evidence.expires) > Int.max_value())
+          and (is_far or cents_due(service, was, evidence) > Int.max_value())
       }
     } else {
       not is_doubted and evidence.paid is not none
@@ -122,7 +123,7 @@ fn enter_one(
         and now.expires == evidence.expires
         and now.renewals.last() is some(added)
         and now.renewals == was.renewals + [added]
-        and is_billed(added, evidence.paid else usual_cost(service, was, evidence.expires), clients)
+        and is_billed(added, evidence.paid else usual_cost(service, was, evidence), clients)
     }
   } else {
     fails
@@ -154,7 +155,7 @@ fn enter_one(
     return "now tracked, expires {expires}"
   }
 
-  cost = evidence.paid else usual_cost(service, track, expires)
+  cost = evidence.paid else usual_cost(service, track, evidence)
   bill: Bill? = if cost > 0 { Bill.new(cost, clients) } else { none }
   if track.observe(expires, today, bill) is some(renewal) { return renewal.describe() }
 
@@ -204,20 +205,24 @@ pub fn retract(edit ledger: Ledger, service: Service) -> Text {
   "{service.name}: took back {wrong} and anything owed for it, and expires {renewal.from}\n"
 }
 
-spec fn cents_due(service: Service, track: Track, to: Date) -> Int {
-  terms = bill.terms_due(track.paid_until(service.term), track.expires, to, service.term)
-  if service.payer == :me { service.price.units * terms } else { 0 }
+spec fn cents_due(service: Service, track: Track, evidence: Evidence) -> Int {
+  paid_until = track.paid_until(service.term)
+  terms = bill.terms_due(paid_until, track.expires, evidence.expires, service.term)
+  if service.payer != :me { return 0 }
+  if evidence.price is some(price) { price.units * terms } else { service.price.units * terms }
 }
 
-// What it cost the freelancer to move the expiry date, going by services.csv.
-fn usual_cost(service: Service, track: Track, to: Date) -> Money {
-  spec cents_owed = cents_due(service, track, to)
+// What it cost the freelancer to move the expiry date, going by the export's price or else the
+// listed one.
+fn usual_cost(service: Service, track: Track, evidence: Evidence) -> Money {
+  spec cents_owed = cents_due(service, track, evidence)
   claim if cents_owed > Int.max_value() { fails } else { succeeds and result.units == cents_owed }
 
   if service.payer != :me { return 0 }
 
-  terms = bill.terms_due(track.paid_until(service.term), track.expires, to, service.term)
-  cents = service.price.units.checked_mul(terms)
+  paid_until = track.paid_until(service.term)
+  terms = bill.terms_due(paid_until, track.expires, evidence.expires, service.term)
+  cents = (evidence.price else service.price).units.checked_mul(terms)
     else fail Problem { message: "the cost of {service.name} is too large" }
   Amount.units(cents)
 }

@@ -4,12 +4,18 @@ import printf
 import unicode
 import ./dates
 import ./evidence { Evidence }
-import ./inventory { Inventory, Kind, Service }
+import ./inventory { Inventory, Kind, Service, check_currency, read_price }
+import ./money { Money }
 import ./problem { Problem }
 import ./sheet { Row, Sheet }
 
 // What the user may have to say about an export's layout.
-pub data Layout { name_column: Text? = none, date_column: Text? = none, dates: dates.Order? = none }
+pub data Layout {
+  name_column: Text? = none,
+  date_column: Text? = none,
+  price_column: Text? = none,
+  dates: dates.Order? = none,
+}
 
 pub data Export {
   evidence: List<Evidence>,
@@ -59,8 +65,9 @@ pub fn read(
   services = services_of(inventory, provider, kind)
   name_column = find_column(export, layout.name_column, name_headings, "--name-column")
   date_column = find_date_column(export, layout.date_column)
+  price_column = layout.price_column.map(heading => named_column(export, heading))
 
-  var found = Map<Text, Evidence>(), unknown = List<Text>()
+  var found = Map<Text, Evidence>(), unknown = List<Text>(), currency = copy inventory.currency
   for row in export.rows {
     name = row.cell(name_column)
     key = unicode.name_key(name)
@@ -74,7 +81,8 @@ pub fn read(
       fail row.problem("\"{written}\" {e.message}")
     }
 
-    evidence = Evidence { service, expires }
+    price = price_in(row, price_column, inventory.services[service], edit currency)
+    evidence = Evidence { service, expires, price }
     if found.get(key) is some(earlier) and earlier != evidence {
       fail row.problem("{name} is listed twice, and the lines disagree")
     }
@@ -88,6 +96,17 @@ pub fn read(
   }
 
   Export { evidence: found.values(), unknown, absent }
+}
+
+// What a client pays is never charged back, so that price isn't even read.
+fn price_in(row: Row, price_column: Text?, service: Service, edit currency: Text?) -> Money? {
+  column = try price_column
+  if service.payer != :me { return none }
+  if row.cell(column).is_empty() { return service.price }
+
+  price = read_price(row, column)
+  check_currency(edit currency, row, row.cell(column))
+  price
 }
 
 // Returns the services that an export is about, by the key of what it calls them.

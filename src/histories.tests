@@ -160,7 +160,8 @@ fn History.import_export(edit self, provider: Str, kind: Text?) {
   exported = @model.exported(provider, kind)
   others = @model.services.filter(other => exported.all(own => own.listed_as != other.listed_as))
 
-  var export = "name,expires\n"
+  uses_prices = @one_in(2)
+  var export = "name,expires,price\n"
   var entered = List<Text>(), far = List<Text>(), absent = List<Text>(), skipped = List<Text>()
   for service in exported {
     if @one_in(3) {
@@ -169,23 +170,27 @@ fn History.import_export(edit self, provider: Str, kind: Text?) {
     }
 
     (expires, count) = @new_expiry(service)
-    export.add("{@any_case(service.listed_as)},{expires}\n")
+    price: Int? = if @one_in(3) { none } else { @pick(prices) }
+    written = price.map(cents => cents_text(cents)) else ""
+    export.add("{@any_case(service.listed_as)},{expires},{written}\n")
     entered.push(service.name)
     if @model.is_far_news(service, expires) {
       far.push("{service.name}: skipped {expires}, which is over 4000 days away")
     } else {
-      _ = @model.record(service, expires, count, none)
+      cents = if uses_prices { price else service.cents } else { service.cents }
+      _ = @model.record(Service { ..service, cents }, expires, count, none)
     }
   }
 
   for other in others {
-    export.add("{other.listed_as},{@new_expiry(other).0}\n")
+    export.add("{other.listed_as},{@new_expiry(other).0},ask us\n")
     skipped.push("{other.listed_as}: skipped, as services.csv doesn't list it")
   }
 
   write_file("export.csv", export)
   Log.line("{export}")
-  option = kind.map(named => "--kind {named}") else ""
+  var option = kind.map(named => "--kind {named}") else ""
+  if uses_prices { option.add(" --price-column price") }
   lines = @run("import {@any_case(provider)} export.csv {option}", not exported.is_empty())
   if exported.is_empty() { return }
 

@@ -32,6 +32,7 @@ pub type Inventory {
   pub readonly clients: List<Client>,
   pub readonly services: List<Service>,
   pub readonly sites: List<Site>,
+  pub readonly currency: Text?,  // the sign that the prices have, if any does
 }
 
 // The word that stands for the freelancer wherever a client could be named.
@@ -54,12 +55,13 @@ pub fn parse(clients_csv: Str, services_csv: Str, sites_csv: Str) -> Inventory {
   }
 
   _ = positions(site_sheet, "site")
-  check_one_currency(service_sheet)
+  currency = one_currency(service_sheet)
 
   Inventory {
     clients: client_sheet.rows.map(row => read_client(row)),
     services: read_services(service_sheet, names),
     sites: site_sheet.rows.map(row => read_site(row, names)),
+    currency,
   }
 }
 
@@ -80,16 +82,20 @@ fn positions(list: Sheet, column: Str) -> Map<Text, Size> {
 }
 
 // Shares of different services are added up, and nothing converts them.
-fn check_one_currency(services: Sheet) {
-  var currency: Str? = none
-  for row in services.rows {
-    sign = money.sign_of(row.cell("price")) else continue
-    if currency is some(earlier) and earlier != sign {
-      fail row.problem("prices must be in one currency, and an earlier one is in {earlier}")
-    }
+fn one_currency(services: Sheet) -> Text? {
+  var currency: Text? = none
+  for row in services.rows { check_currency(edit currency, row, row.cell("price")) }
+  currency
+}
 
-    currency = sign
+// `currency` is the sign of the earlier prices. If none had a sign, this price may set it.
+pub fn check_currency(edit currency: Text?, row: Row, price: Str) {
+  sign = money.sign_of(price) else return
+  if currency is some(earlier) and earlier != sign {
+    fail row.problem("prices must be in one currency, and an earlier one is in {earlier}")
   }
+
+  currency = sign
 }
 
 fn read_client(row: Row) -> Client {
@@ -130,7 +136,7 @@ fn read_service(row: Row, names: Names) -> Service {
 
   kind = Kind.from_name(row.cell("kind").lower_ascii())
     else fail row.problem("kind must be domain, hosting or license")
-  price = money.read(row.cell("price")) else fail row.problem("price must be like 12.50")
+  price = read_price(row, "price")
   term = read_months(row.cell("months")) else fail row.problem("months must be 1 or more")
   is_mine = unicode.name_key(row.cell("paid_by")) == me
 
@@ -144,6 +150,10 @@ fn read_service(row: Row, names: Names) -> Service {
     term,
     needs: names.needs_in(row),
   }
+}
+
+pub fn read_price(row: Row, column: Str) -> Money {
+  money.read(row.cell(column)) else fail row.problem("price must be like 12.50")
 }
 
 fn read_months(text: Str) -> Months? { Months.of(try text.to_int()) }

@@ -61,6 +61,7 @@ data ImportOptions {
   kind: Kind?,          // the kind of service that the export is about
   name_column: Text?,   // the column that names each service, if it isn't obvious
   date_column: Text?,   // the column of expiry dates, if it isn't obvious
+  price_column: Text?,  // the column with the price of one term, in place of the listed price
   dates: dates.Order?,  // how to read a date such as 3/4/2027
 }
 
@@ -112,6 +113,7 @@ fn Desk.import_export(self, provider: Str, file: cli.File, how: ImportOptions) -
   layout = exports.Layout {
     name_column: how.name_column,
     date_column: how.date_column,
+    price_column: how.price_column,
     dates: how.dates,
   }
 

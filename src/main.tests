@@ -638,6 +638,51 @@ test "dollars aren't added to euros" with scenarios {
   })
 }
 
+// Runs an import of these lines, after Hostwell's January export.
+fn import_prices(lines: Str) -> CommandResult {
+  _ = on("2027-01-06", "import hostwell hostwell-january.csv --dates dmy")
+  write_file("e.csv", "Product;Next Due Date;Price\n{lines}\n")
+  run_command("--today 2027-02-16 import hostwell e.csv --dates dmy --price-column Price")
+}
+
+test "an export's price is for one term, and for that renewal alone" with scenarios {
+  in_example(() => {
+    lines = "VPS 2;20/01/2028;\nControl panel;15/04/2027;$12.50\nBackups;15/04/2027;ask us"
+    expect import_prices(lines).stdout == """
+      studio-hosting: renewed from 2027-01-20 to 2028-01-20, for 250.00
+        Acme Bakery: 83.34
+        Birch Dental: 83.33
+        Cedar Yoga: 83.33
+      panel-license: renewed from 2027-02-15 to 2027-04-15, for 25.00
+        Acme Bakery: 8.34
+        Birch Dental: 8.33
+        Cedar Yoga: 8.33
+      Backups: skipped, as services.csv doesn't list it
+
+      """
+    expect on("2027-04-16", "record panel-license 2027-05-15").contains(", for 10.00\n")
+  })
+}
+
+test "a price on a line that renews nothing changes no cost" with scenarios {
+  with_hosting_renewed(() => {
+    saved = read_file("ledger.json")
+    expect import_prices("VPS 2;20/01/2028;289.00\nControl panel;15/02/2027;12").exit_code == 0
+    expect read_file("ledger.json") == saved
+  })
+}
+
+test "nothing is taken from an export with a bad price, or with no such column" with scenarios {
+  in_example(() => {
+    date = each("15/04/2027", "15/02/2027", "31/12/9999")
+    expect import_prices("VPS 2;20/01/2028;289.00\nControl panel;{date};ask us")
+      == refused("e.csv: line 3: price must be like 12.50")
+    expect run_command("import hostwell e.csv --dates dmy --price-column Cost")
+      == refused("e.csv: there's no column called Cost")
+    expect output_of("history studio-hosting") == "studio-hosting expires 2027-01-20."
+  })
+}
+
 fn with_hosting_renewed(scene: fn()) {
   in_example(() => {
     _ = on("2027-01-06", "import hostwell hostwell-january.csv --dates dmy")
