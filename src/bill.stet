@@ -5,15 +5,88 @@ import time { Date }
 import ./inventory { Months }
 import ./money { Amount, Money }
 
-pub data Share {
-  client: Text,
-  amount: Money,
-  charged_on: Date? = none,
-  charge_run: Int? = none,  // none if it isn't charged back, or was before runs were numbered
-} where charge_run is none or charged_on is not none
+// What one run of `charged` settled of a share. A negative amount is a credit.
+pub data Charge {
+  amount: Amount,
+  on: Date,
+  // A client's runs are numbered in order, since their dates may be in any. This is none for a
+  // charge from before runs were numbered.
+  run: Int? = none,
+}
 
-// One run of `charged`. A client's runs are numbered in order, since their dates may be in any.
-pub data Charge { on: Date, run: Int }
+pub data Share { client: Text, amount: Money, charges: Charges = [] }
+
+// In the order that they were made.
+pub type Charges = List<Charge>
+  where are_sound(it), "must add up, and be in the order of their runs"
+
+// Each charge brings the total to what the share then was, and is from a later run than the last.
+fn are_sound(charges: [Charge]) -> Bool {
+  var total: Amount = 0
+  for at, charge in charges {
+    total = total.checked_add(charge.amount) else return false
+    if total < 0 or (at > 0 and not charge.is_after(charges[at - 1])) { return false }
+  }
+
+  true
+}
+
+fn Charge.is_after(self, other: Charge) -> Bool {
+  @run is some(run) and (other.run is not some(its) or run > its)
+}
+
+pub Share is Json {
+  version = 2
+
+  fn upgrade(take old: ShareV1) -> Share {
+    // Every old share reads, with its mark as one charge of the whole amount.
+    claim never panics
+    claim result.client == old.client and result.amount == old.amount
+    claim result.charges
+      == if old.charged_on is some(day) {
+        [Charge { amount: old.amount, on: day, run: old.charge_run }]
+      } else {
+        []
+      }
+
+    on = old.charged_on else return Share { client: old.client, amount: old.amount }
+    charge = Charge { amount: old.amount, on, run: old.charge_run }
+    Share { client: old.client, amount: old.amount, charges: [charge] }
+  }
+}
+
+// A share as it was saved when it could only be charged back once, and in full.
+data ShareV1 { client: Text, amount: Money, charged_on: Date? = none, charge_run: Int? = none }
+  where charge_run is none or charged_on is not none
+
+pub ShareV1 is Json
+
+pub spec fn Share.cents_charged(self) -> Int { @charges.sum(charge => charge.amount.units) }
+
+pub fn Share.charged(self) -> Amount {
+  claim result.units == @cents_charged()
+
+  @charges.sum(charge => charge.amount)
+}
+
+// This is negative if the client is due a credit.
+pub fn Share.owed(self) -> Amount {
+  claim @cents_charged() + result.units == @amount.units
+
+  @amount - @charged()
+}
+
+pub fn Share.describe(self) -> Text {
+  text = "{@client}: {@amount}"
+  match @charges {
+    [] => text
+    [only] if only.amount == @amount => "{text}, charged back on {only.on}"
+    else => {
+      each_charge = @charges.map(charge => "{charge.amount} on {charge.on}")
+      "{text}, charged back {each_charge.join(", ")}"
+    }
+  }
+}
 
 // There are no shares if no client used the service, and then the cost is her own.
 pub type Bill { pub readonly cost: Money, pub readonly shares: List<Share> }
@@ -31,7 +104,7 @@ pub Bill is Json
 pub fn Bill.new(cost: Money, clients: [Text]) -> Bill {
   claim result.cost == cost and result.shares.size == clients.size
   claim every at, share in result.shares {
-    share.client == clients[at] and share.charged_on is none
+    share.client == clients[at] and share.charges.is_empty()
   }
 
   // Nobody pays more than a cent above anybody else.
@@ -59,8 +132,8 @@ pub fn Bill.new(cost: Money, clients: [Text]) -> Bill {
   Bill { cost, shares }
 }
 
-pub fn Bill.set_charged(edit self, share: Size, charge: Charge?) {
-  @shares[share] = Share { ..@shares[share], charged_on: charge?.on, charge_run: charge?.run }
+pub fn Bill.set_charges(edit self, share: Size, charges: Charges) {
+  @shares[share] = Share { ..@shares[share], charges }
 }
 
 // The calendar repeats every 400 years, which gives the length of an average month.

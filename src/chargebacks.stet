@@ -1,8 +1,8 @@
-// The shares that the freelancer has paid for, and whether she has charged them back.
+// The shares that the freelancer has paid for, and what she has charged for them.
 
 import time { Date }
 import unicode
-import ./bill { Charge, Share }
+import ./bill { Bill, Charge, Share }
 import ./ledger { Ledger }
 import ./money { Amount }
 import ./problem { Problem }
@@ -21,26 +21,22 @@ spec fn share_at(ledger: Ledger, place: Place) -> Share? {
   shares_of(try track.renewals.get(place.renewal)).get(place.position)
 }
 
-// `lines` has each share that's worth anything, and nothing else.
+// `lines` has each share, and nothing else.
 spec fn has_every_share(lines: [Line], ledger: Ledger) -> Bool {
-  (every line in lines {
-    share_at(ledger, line.place) == line.share and line.share.amount > 0
-  }) and every service, track in ledger.tracks { has_shares_of(lines, service, track) }
+  (every line in lines { share_at(ledger, line.place) == line.share })
+    and every service, track in ledger.tracks { has_shares_of(lines, service, track) }
 }
 
 spec fn has_shares_of(lines: [Line], service: Text, track: Track) -> Bool {
   every renewal, renewed in track.renewals {
     every position, share in shares_of(renewed) {
-      share.amount <= 0 or lines.has(Line { place: Place { service, renewal, position }, share })
+      lines.has(Line { place: Place { service, renewal, position }, share })
     }
   }
 }
 
 // These amounts are in cents.
-spec fn owed_on(share: Share) -> Int {
-  if share.charged_on is none and share.amount > 0 { share.amount.units } else { 0 }
-}
-
+spec fn owed_on(share: Share) -> Int { share.amount.units - share.cents_charged() }
 spec fn owed_for(renewal: Renewal) -> Int { shares_of(renewal).sum(share => owed_on(share)) }
 spec fn owed_in(track: Track) -> Int { track.renewals.sum(renewal => owed_for(renewal)) }
 
@@ -71,7 +67,6 @@ fn track_lines(service: Text, track: Track) -> List<Line> {
     line.place.service == service
       and line.place.renewal < track.renewals.size
       and shares_of(track.renewals[line.place.renewal]).get(line.place.position) == line.share
-      and line.share.amount > 0
   }
 
   claim result.sum(line => owed_on(line.share)) == owed_in(track)
@@ -87,9 +82,7 @@ fn track_lines(service: Text, track: Track) -> List<Line> {
       invariant lines.sum(line => owed_on(line.share))
         == before + bill.shares[..position].sum(done => owed_on(done))
 
-      if share.amount > 0 {
-        lines.push(Line { place: Place { service, renewal, position }, share })
-      }
+      lines.push(Line { place: Place { service, renewal, position }, share })
     }
   }
 
@@ -102,7 +95,7 @@ data Debts { by_client: Map<Text, List<Line>>, total: Amount }
 fn debts(ledger: Ledger) -> Debts {
   claim if succeeds { result.total.units == outstanding(ledger) }
 
-  // Each share that hasn't been charged back is listed under its own client, and no other share is.
+  // Each share that differs from its charges is listed under its own client, and no other share is.
   claim if succeeds {
     every service, track in ledger.tracks {
       every renewal, renewed in track.renewals {
@@ -119,13 +112,13 @@ fn debts(ledger: Ledger) -> Debts {
     every client, lines in result.by_client {
       every line in lines {
         client_key(line) == client
-          and owed_on(line.share) > 0
+          and owed_on(line.share) != 0
           and share_at(ledger, line.place) == line.share
       }
     }
   }
 
-  open = all_lines(ledger).filter(line => line.share.charged_on is none)
+  open = all_lines(ledger).filter(line => line.share.owed() != 0)
   Debts { by_client: by_client(open), total: total(open) }
 }
 
@@ -158,41 +151,58 @@ pub fn owed(ledger: Ledger) -> Text {
 }
 
 spec fn is_for(client: Str, service: Text?, key: Text, share: Share) -> Bool {
-  share.amount > 0
-    and unicode.name_key(share.client) == unicode.name_key(client)
+  unicode.name_key(share.client) == unicode.name_key(client)
     and (service is not some(name) or key == unicode.name_key(name))
 }
 
-// Marks all that a client owes, or just what they owe for one service.
+// `now` is the share `was`, with one more charge, for exactly what was left.
+spec fn is_settled(now: Share?, was: Share, today: Date, run: Int) -> Bool {
+  now is some(share)
+    and share.client == was.client
+    and share.amount == was.amount
+    and share.charges.last() is some(added)
+    and share.charges == was.charges + [added]
+    and added.amount.units == owed_on(was)
+    and added.on == today
+    and added.run == run
+}
+
+// Settles all of a client's lines, or just those for one service.
 pub fn mark_charged(edit ledger: Ledger, client: Str, service: Text?, today: Date) -> Text {
-  // Just this client's open shares are marked, so none is charged twice, and no other debt is lost.
+  // Just this client's open shares are settled, so none is charged twice, and no other debt is
+  // lost.
   claim if succeeds {
     every place: Place {
-      share_at(ledger, place)
-        == if share_at(old ledger, place) is some(share)
-            and is_for(client, service, place.service, share)
-            and share.charged_on is none {
-              Share { ..share, charged_on: today, charge_run: next_run(old ledger, client) }
-            } else {
-              share_at(old ledger, place)
-            }
+      if share_at(old ledger, place) is some(share)
+          and is_for(client, service, place.service, share)
+          and owed_on(share) != 0 {
+        is_settled(share_at(ledger, place), share, today, next_run(old ledger, client))
+      } else {
+        share_at(ledger, place) == share_at(old ledger, place)
+      }
     }
   }
 
-  open = lines_of(ledger, client, service).filter(line => line.share.charged_on is none)
+  open = lines_of(ledger, client, service).filter(line => line.share.owed() != 0)
   if open.is_empty() {
     fail Problem { message: "{client} owes nothing{for_service(service)}" }
   }
 
-  set_charged(edit ledger, open, Charge { on: today, run: next_run(ledger, client) })
+  run = next_run(ledger, client)
+  put_charges(edit ledger, open.map(line => settled(line, today, run)))
   "Charged back to {open[0].share.client}: {total(open)}\n{itemize(ledger, open)}"
+}
+
+fn settled(line: Line, today: Date, run: Int) -> Line {
+  charge = Charge { amount: line.share.owed(), on: today, run }
+  Line { ..line, share: Share { ..line.share, charges: line.share.charges + [charge] } }
 }
 
 fn next_run(ledger: Ledger, client: Str) -> Int {
   claim every place: Place {
     if share_at(ledger, place) is some(share)
         and is_for(client, none, place.service, share)
-        and share.charge_run is some(run) {
+        and share.charges.last()?.run is some(run) {
       run < result
     }
   }
@@ -200,36 +210,48 @@ fn next_run(ledger: Ledger, client: Str) -> Int {
   (latest_run(lines_of(ledger, client, none)) else 0) + 1
 }
 
-fn latest_run(lines: [Line]) -> Int? { lines.filter_map(line => line.share.charge_run).max() }
+fn latest_run(lines: [Line]) -> Int? {
+  lines.filter_map(line => line.share.charges.last()?.run).max()
+}
 
-// Marks with no run go by their day, and are older than all the others.
+// This compares two shares' last charges. Those with no run go by their day, and are older than all
+// the others.
 spec fn was_marked_after(one: Share, other: Share) -> Bool {
-  if one.charge_run is some(run) { return other.charge_run is not some(its) or run > its }
-  other.charge_run is none
-    and one.charged_on is some(day)
-    and (other.charged_on is not some(its_day) or day > its_day)
+  ours = one.charges.last() else return false
+  theirs = other.charges.last() else return true
+  if ours.run is some(run) { return theirs.run is not some(its) or run > its }
+  theirs.run is none and ours.on > theirs.on
 }
 
 spec fn is_latest_mark(share: Share, ledger: Ledger, client: Str, service: Text?) -> Bool {
-  share.charged_on is not none and every place: Place {
+  not share.charges.is_empty() and every place: Place {
     if share_at(ledger, place) is some(other) and is_for(client, service, place.service, other) {
       not was_marked_after(other, share)
     }
   }
 }
 
-// Takes back what the client's latest `charged` marked. With a service, it takes back just that
-// service's marks, from the latest run that made any.
+// `now` is the share `was`, without its last charge.
+spec fn is_reopened(now: Share?, was: Share) -> Bool {
+  now is some(share)
+    and share.client == was.client
+    and share.amount == was.amount
+    and was.charges.last() is some(removed)
+    and was.charges == share.charges + [removed]
+}
+
+// Takes back the charges of the client's latest `charged`. With a service, it takes back just that
+// service's charges, from the latest run that made any.
 pub fn undo_charged(edit ledger: Ledger, client: Str, service: Text?) -> Text {
-  // It changes nothing but this client's marks.
+  // It changes nothing but this client's last charges, so every correction is kept.
   claim every place: Place {
     share_at(ledger, place) == share_at(old ledger, place)
       or (share_at(old ledger, place) is some(share)
         and is_for(client, service, place.service, share)
-        and share_at(ledger, place) == Share { ..share, charged_on: none, charge_run: none })
+        and is_reopened(share_at(ledger, place), share))
   }
 
-  // It clears all of the latest marks, and no earlier one.
+  // It removes all of the latest run's charges, and no earlier one.
   claim if succeeds {
     every place: Place {
       if share_at(old ledger, place) is some(share)
@@ -239,13 +261,18 @@ pub fn undo_charged(edit ledger: Ledger, client: Str, service: Text?) -> Text {
     }
   }
 
-  marked = last_marked(ledger, client, service)
-  if marked.is_empty() {
+  open = last_marked(ledger, client, service).map(line => reopened(line))
+  if open.is_empty() {
     fail Problem { message: "{client} wasn't charged{for_service(service)}" }
   }
 
-  set_charged(edit ledger, marked, none)
-  "Owed again by {marked[0].share.client}: {total(marked)}\n{itemize(ledger, marked)}"
+  put_charges(edit ledger, open)
+  "Owed again by {open[0].share.client}: {total(open)}\n{itemize(ledger, open)}"
+}
+
+fn reopened(line: Line) -> Line {
+  charges = line.share.charges
+  Line { ..line, share: Share { ..line.share, charges: charges[..charges.size - 1] } }
 }
 
 fn last_marked(ledger: Ledger, client: Str, service: Text?) -> List<Line> {
@@ -269,23 +296,26 @@ fn last_marked(ledger: Ledger, client: Str, service: Text?) -> List<Line> {
 fn latest_marks(lines: [Line]) -> List<Line> {
   claim every line in result {
     lines.has(line)
-      and line.share.charged_on is not none
+      and not line.share.charges.is_empty()
       and every other in lines { not was_marked_after(other.share, line.share) }
   }
 
   claim every line in lines {
     result.has(line)
-      or line.share.charged_on is none
+      or line.share.charges.is_empty()
       or any other in lines { was_marked_after(other.share, line.share) }
   }
 
-  if latest_run(lines) is some(run) { return lines.filter(line => line.share.charge_run == run) }
-  day = lines.filter_map(line => line.share.charged_on).max() else return []
-  lines.filter(line => line.share.charged_on == day)
+  if latest_run(lines) is some(run) {
+    return lines.filter(line => line.share.charges.last()?.run == run)
+  }
+
+  day = lines.filter_map(line => line.share.charges.last()?.on).max() else return []
+  lines.filter(line => line.share.charges.last()?.on == day)
 }
 
 // An `--undo` straight after `charged`, with the same service or with none, leaves every debt and
-// mark as it was.
+// charge as it was.
 pub fn undo_reverses_charged(
   edit ledger: Ledger,
   client: Str,
@@ -323,35 +353,44 @@ fn lines_of(ledger: Ledger, client: Str, service: Text?) -> List<Line> {
   })
 }
 
-fn set_charged(edit ledger: Ledger, lines: [Line], charge: Charge?) {
+// Gives the share at each line's place that line's charges.
+fn put_charges(edit ledger: Ledger, lines: [Line]) {
   claim every place: Place {
-    share_at(ledger, place)
-      == marked_if(lines.any(line => line.place == place), share_at(old ledger, place), charge)
+    (share_at(ledger, place) == share_at(old ledger, place)
+        and lines.all(line => line.place != place))
+      or any line in lines {
+        line.place == place
+          and has_charges(share_at(ledger, place), share_at(old ledger, place), line)
+      }
   }
 
-  for line in lines { set_one(edit ledger, line.place, charge) }
+  for line in lines { put_one(edit ledger, line) }
 }
 
-spec fn marked_if(is_marked: Bool, share: Share?, charge: Charge?) -> Share? {
-  if not is_marked { return share }
-  Share { ..try share, charged_on: charge?.on, charge_run: charge?.run }
+spec fn has_charges(now: Share?, before: Share?, line: Line) -> Bool {
+  now is some(share)
+    and before is some(was)
+    and share.client == was.client
+    and share.amount == was.amount
+    and share.charges == line.share.charges
 }
 
-fn set_one(edit ledger: Ledger, place: Place, charge: Charge?) {
+fn put_one(edit ledger: Ledger, line: Line) {
+  claim has_charges(share_at(ledger, line.place), share_at(old ledger, line.place), line)
   claim every other: Place {
-    share_at(ledger, other) == marked_if(other == place, share_at(old ledger, other), charge)
+    other == line.place or share_at(ledger, other) == share_at(old ledger, other)
   }
 
-  edit track = ledger.tracks.get(place.service) else panic("a line comes from a track")
-  track.set_charged(place.renewal, place.position, charge)
+  edit track = ledger.tracks.get(line.place.service) else panic("a line comes from a track")
+  track.set_charges(line.place.renewal, line.place.position, line.share.charges)
 }
 
 fn total(lines: [Line]) -> Amount {
-  claim if succeeds { result.units == lines.sum(line => line.share.amount.units) }
+  claim if succeeds { result.units == lines.sum(line => owed_on(line.share)) }
 
   var sum: Amount = 0
   for line in lines {
-    sum = sum.checked_add(line.share.amount) else fail Problem { message: "the total is too large" }
+    sum = sum.checked_add(line.share.owed()) else fail Problem { message: "the total is too large" }
   }
 
   sum
@@ -364,10 +403,18 @@ fn itemize(ledger: Ledger, lines: [Line]) -> Text {
     renewal = track.renewals[line.place.renewal]
     bill = renewal.bill else panic("a line comes from a bill")
 
-    var row: List<Text> = ["", track.name, "{renewal.from} to {renewal.to}", "{line.share.amount}"]
-    if bill.shares.size > 1 { row.push("1/{bill.shares.size} of {bill.cost}") }
+    var row: List<Text> = ["", track.name, "{renewal.from} to {renewal.to}", "{line.share.owed()}"]
+    if working(bill, line.share) is some(note) { row.push(note) }
     rows.push(row)
   }
 
   unicode.format_table(rows, [:left, :left, :left, :right])
+}
+
+// How a line's amount comes about, unless it's simply the whole cost.
+fn working(bill: Bill, share: Share) -> Text? {
+  is_shared = bill.shares.size > 1
+  part = if is_shared { "1/{bill.shares.size} of {bill.cost}" } else { "{bill.cost}" }
+  if not share.charges.is_empty() { return "{part}, less {share.charged()} charged" }
+  if is_shared { part } else { none }
 }

@@ -70,7 +70,7 @@ spec fn is_billed(renewal: Renewal, cost: Money, clients: [Text]) -> Bool {
   bill = renewal.bill else return cost == 0
   bill.cost == cost
     and bill.shares.size == clients.size
-    and every at, share in bill.shares { share.client == clients[at] and share.charged_on is none }
+    and every at, share in bill.shares { share.client == clients[at] and share.charges.is_empty() }
 }
 
 fn enter_one(

@@ -811,6 +811,44 @@ test "marks that were saved with no run go by their day, after all newer ones" w
   })
 }
 
+const ledger_with_one_share = `
+  {"tracks": {"cedar-domain": {"name": "cedar-domain", "expires": "2028-01-20", "renewals": [
+    {"from": "2027-01-20", "to": "2028-01-20", "seen_on": "2027-01-01", "bill": {"cost": 24.99,
+      "shares": [{"stet_version": 2, "client": "Cedar Yoga", "amount": 24.99, "charges": []}]}}]}}}
+  `
+
+fn ledger_with_charges(charges: [Str]) -> Text {
+  ledger_with_one_share.replace("[]", "[{charges.join(",")}]")
+}
+
+const part_charged = `{"amount": 16.50, "on": "2027-03-20", "run": 1}`
+
+test "what's owed is the share less its charges, and charged settles just that" with scenarios {
+  in_example(() => {
+    write_file("ledger.json", ledger_with_charges([part_charged]))
+    line = "  cedar-domain  2027-01-20 to 2028-01-20  8.49  24.99, less 16.50 charged"
+    expect output_of("owed") == "Cedar Yoga: 8.49\n{line}\n\nTotal to charge back: 8.49"
+    expect on("2027-03-01", "charged 'Cedar Yoga'") == "Charged back to Cedar Yoga: 8.49\n{line}"
+    expect output_of("owed") == "Nothing is left to charge back."
+    expect output_of("history cedar-domain")
+      .ends_with("Cedar Yoga: 24.99, charged back 16.50 on 2027-03-20, 8.49 on 2027-03-01")
+    expect output_of("charged 'Cedar Yoga' --undo") == "Owed again by Cedar Yoga: 8.49\n{line}"
+  })
+}
+
+test "a ledger with charges that can't have been made is refused" with scenarios {
+  in_example(() => {
+    next: Str = each(
+      `{"amount": -16.51, "on": "2027-03-21", "run": 2}`,
+      `{"amount": 92233720368547758.07, "on": "2027-03-21", "run": 2}`,
+      `{"amount": 1, "on": "2027-03-21", "run": 1}`,
+      `{"amount": 1, "on": "2027-03-21"}`,
+    )
+    write_file("ledger.json", ledger_with_charges([part_charged, next]))
+    expect run_command("owed").stderr.starts_with("renewals: ledger.json can't be read")
+  })
+}
+
 test "retracting a wrong date brings the reminders back, and drops its bill" with scenarios {
   in_example(() => {
     _ = output_of("record cedar-domain 2027-01-10")

@@ -9,7 +9,7 @@ data Entry {
   expires: Date,
   cost: Money?,
   clients: List<Text>,
-  charge: Charge?,
+  charge: (Money, Date, Int?)?,
   chase: Chase?,
 }
 
@@ -21,8 +21,9 @@ test "whatever is saved reads back the same" (entries: List<Entry>) {
       ledger.tracks.get_or_insert(entry.service, Track.new(entry.service, Date.from_day_number(0)))
     bill = entry.cost.map(cost => Bill.new(cost, entry.clients))
     if track.observe(entry.expires, entry.expires, bill) is some(renewal)
-        and renewal.bill?.shares.first() is not none {
-      track.set_charged(track.renewals.size - 1, 0, entry.charge)
+        and renewal.bill?.shares.first() is not none
+        and entry.charge is some((amount, on, run)) {
+      track.set_charges(track.renewals.size - 1, 0, [Charge { amount, on, run }])
     }
 
     track.chase = entry.chase

@@ -2,7 +2,7 @@
 
 import json { Json }
 import time { Date }
-import ./bill { Bill, Charge }
+import ./bill { Bill, Charges }
 import ./chase { Chase }
 import ./inventory { Months }
 
@@ -21,10 +21,7 @@ pub fn Renewal.describe(self) -> Text {
   if bill.shares.is_empty() { return "{dates}, for {bill.cost}, which no client shares" }
 
   var text = "{dates}, for {bill.cost}"
-  for share in bill.shares {
-    text.add("\n  {share.client}: {share.amount}")
-    if share.charged_on is some(date) { text.add(", charged back on {date}") }
-  }
+  for share in bill.shares { text.add("\n  {share.describe()}") }
 
   text
 }
@@ -88,14 +85,14 @@ pub fn Track.paid_until(self, term: Months) -> Date {
 
 pub spec fn is_uncharged(renewal: Renewal) -> Bool {
   if renewal.bill is some(bill) {
-    every share in bill.shares { share.charged_on is none }
+    every share in bill.shares { share.charges.is_empty() }
   } else {
     true
   }
 }
 
 fn Renewal.is_charged(self) -> Bool {
-  @bill is some(bill) and bill.shares.any(share => share.charged_on is not none)
+  @bill is some(bill) and bill.shares.any(share => not share.charges.is_empty())
 }
 
 // Takes back the latest renewal, unless there's none or a client has been charged for it.
@@ -132,10 +129,10 @@ spec fn has_same_debts(now: Bill?, before: Bill?) -> Bool {
   }
 }
 
-pub fn Track.set_charged(edit self, renewal: Size, share: Size, charge: Charge?) {
+pub fn Track.set_charges(edit self, renewal: Size, share: Size, charges: Charges) {
   claim @expires == old @expires and @renewals.size == old @renewals.size
   claim every at, now in @renewals { has_same_debts(now.bill, (old @renewals)[at].bill) }
 
   edit bill = @renewals[renewal].bill else panic("only a renewal with a bill has shares")
-  bill.set_charged(share, charge)
+  bill.set_charges(share, charges)
 }
