@@ -91,8 +91,8 @@ pub fn Share.describe(self) -> Text {
 // There are no shares if no client used the service, and then the cost is her own.
 pub type Bill { pub readonly cost: Money, pub readonly shares: List<Share> }
   claim @shares.is_empty() or @shares.sum(share => share.amount.units) == @cost.units
-  // Once a cost is divided, nothing changes who owes what.
-  claim every method {
+  // Once a cost is divided, only a correction changes who owes what.
+  claim every method except [correct] {
     @cost == old @cost and @shares.size == old @shares.size and every at, share in @shares {
       share.client == (old @shares)[at].client and share.amount == (old @shares)[at].amount
     }
@@ -130,6 +130,13 @@ pub fn Bill.new(cost: Money, clients: [Text]) -> Bill {
   }
 
   Bill { cost, shares }
+}
+
+// Divides another cost among the same clients, who keep the charges that were made.
+pub fn Bill.correct(edit self, cost: Money) {
+  var divided = Bill.new(cost, @shares.map(share => share.client))
+  for at, share in @shares { divided.set_charges(at, share.charges) }
+  self = divided
 }
 
 pub fn Bill.set_charges(edit self, share: Size, charges: Charges) {

@@ -240,11 +240,15 @@ spec fn shares_cost(inventory: Inventory, service: Size, client: Int) -> Bool {
 
 // Each client counts once, however many of their sites depend on the service, and they're in the
 // order of clients.csv.
-spec fn sharers(inventory: Inventory, service: Size) -> [Int] {
+pub spec fn sharers(inventory: Inventory, service: Size) -> [Int] {
   range_list(0, inventory.clients.size).filter(client => shares_cost(inventory, service, client))
 }
 
-fn clients_to_charge(inventory: Inventory, dependents: Dependents, service: Size) -> List<Text> {
+pub fn clients_to_charge(
+  inventory: Inventory,
+  dependents: Dependents,
+  service: Size,
+) -> List<Text> {
   proved require dependents.is_for(inventory)
   claim result == sharers(inventory, service).map(client => inventory.clients[client].name)
 

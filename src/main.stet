@@ -7,6 +7,7 @@ import time { Date }
 import zone
 import ./chargebacks
 import ./chase { Answer }
+import ./corrections
 import ./dates
 import ./drafts
 import ./evidence { Evidence }
@@ -39,6 +40,7 @@ type Command =
   // enter an expiry date that the provider shows
   | record(service: Text, expires: Date, RecordOptions)
   | retract(service: Text)  // take back the latest expiry date, if it was wrong
+  | cost(service: Text, amount: money.Typed, CostOptions)  // correct a renewal's whole cost
   | draft  // print the reminders that are due, in one message for each payer
   | sent(payers: List<Text>)  // note that you sent the latest drafts, or just those to these payers
   | answered(service: Text, AnswerOptions)  // note that the payer has answered
@@ -51,6 +53,10 @@ data ChargeOptions {
 
 data RecordOptions {
   paid: money.Typed?,  // what you paid for this renewal, if services.csv would get it wrong
+}
+
+data CostOptions {
+  to: Date?,  // the date that the renewal ran to (default: the latest renewal)
 }
 
 data AnswerOptions {
@@ -67,6 +73,7 @@ data ImportOptions {
 
 Command is cli.Cli { import_ as "import" }
 RecordOptions is cli.Cli { paid as "--paid AMOUNT" }
+CostOptions is cli.Cli { to as "--to DATE" }
 ImportOptions is cli.Cli { kind as "--kind", dates as "--dates" }
 
 Options is cli.Cli {
@@ -101,6 +108,7 @@ fn run(options: Options) -> Text {
       desk.enter([Evidence { service, expires, paid, is_typed: true }])
     }
     :retract(name) => desk.retract(name)
+    :cost(name, paid, which) => desk.correct_cost(name, paid.amount, which.to)
     :draft => desk.draft()
     :sent(payers) => desk.mark_sent(payers)
     :answered(name, said) => desk.note_answer(name, said.promised)
@@ -132,6 +140,12 @@ fn Desk.enter(self, found: [Evidence]) -> Text {
 fn Desk.retract(self, name: Str) -> Text {
   service = @inventory.service(name)
   storage.change_ledger(@folder, (edit ledger) => evidence.retract(edit ledger, service))
+}
+
+fn Desk.correct_cost(self, name: Str, cost: money.Money, to: Date?) -> Text {
+  storage.change_ledger(@folder, (edit ledger) => {
+    corrections.correct(edit ledger, @inventory, name, cost, to)
+  })
 }
 
 fn Desk.draft(self) -> Text {

@@ -885,6 +885,191 @@ test "a renewal that was charged back can't be retracted, and so charged again" 
   })
 }
 
+// As the version before `cost` saved it. Birch Dental's three shares were charged back in one run.
+const ledger_with_marks = `
+  {"tracks": {
+    "studio-hosting": {"name": "studio-hosting", "expires": "2028-01-20", "renewals": [
+      {"from": "2027-01-20", "to": "2028-01-20", "seen_on": "2027-01-21", "bill": {"cost": 250.0,
+        "shares": [
+          {"client": "Acme Bakery", "amount": 83.34},
+          {"client": "Birch Dental", "amount": 83.33, "charged_on": "2027-03-20", "charge_run": 1},
+          {"client": "Cedar Yoga", "amount": 83.33}]}}]},
+    "panel-license": {"name": "panel-license", "expires": "2027-04-15", "renewals": [
+      {"from": "2027-02-15", "to": "2027-03-15", "seen_on": "2027-02-16", "bill": {"cost": 10.0,
+        "shares": [
+          {"client": "Acme Bakery", "amount": 3.34},
+          {"client": "Birch Dental", "amount": 3.33, "charged_on": "2027-03-20", "charge_run": 1},
+          {"client": "Cedar Yoga", "amount": 3.33}]}},
+      {"from": "2027-03-15", "to": "2027-04-15", "seen_on": "2027-03-16", "bill": {"cost": 10.0,
+        "shares": [
+          {"client": "Acme Bakery", "amount": 3.34},
+          {"client": "Birch Dental", "amount": 3.33, "charged_on": "2027-03-20", "charge_run": 1},
+          {"client": "Cedar Yoga", "amount": 3.33}]}}]}}}
+  `
+
+// Corrects two of those renewals, when the files have other clients in another order.
+fn with_corrections(scene: fn()) {
+  in_example(() => {
+    write_file("ledger.json", ledger_with_marks)
+    write_file(
+      "clients.csv",
+      """
+        client,email
+        Dune Books,dune@dunebooks.example
+        Cedar Yoga,hello@cedaryoga.example
+        Acme Bakery,ann@acmebakery.example
+        Birch Dental,office@birchdental.example
+        """,
+    )
+    write_file(
+      "sites.csv",
+      """
+        site,client,needs
+        acmebakery.example,Acme Bakery,acme-domain; studio-hosting
+        shop.acmebakery.example,Acme Bakery,acme-domain; shop-plugin
+        birchdental.example,Birch Dental,birch-domain
+        cedaryoga.example,Cedar Yoga,cedar-domain; studio-hosting
+        dunebooks.example,Dune Books,studio-hosting
+        """,
+    )
+    expect on("2027-04-01", "cost studio-hosting 289.00") == """
+      studio-hosting: corrected from 250.00 to 289.00, for 2027-01-20 to 2028-01-20
+        Acme Bakery: 96.34
+        Birch Dental: 96.33, charged back 83.33 on 2027-03-20
+        Cedar Yoga: 96.33
+      """
+    expect on("2027-04-01", "cost panel-license 0 --to 2027-03-15") == """
+      panel-license: corrected from 10.00 to 0.00, for 2027-02-15 to 2027-03-15
+        Acme Bakery: 0.00
+        Birch Dental: 0.00, charged back 3.33 on 2027-03-20
+        Cedar Yoga: 0.00
+      """
+    scene()
+  })
+}
+
+test "a correction leaves the difference owed, or a credit" with scenarios {
+  with_corrections(() => {
+    expect output_of("owed") == """
+      Acme Bakery: 99.68
+        studio-hosting  2027-01-20 to 2028-01-20  96.34  1/3 of 289.00
+        panel-license   2027-03-15 to 2027-04-15   3.34  1/3 of 10.00
+
+      Birch Dental: 9.67
+        studio-hosting  2027-01-20 to 2028-01-20  13.00  1/3 of 289.00, less 83.33 charged
+        panel-license   2027-02-15 to 2027-03-15  -3.33  1/3 of 0.00, less 3.33 charged
+
+      Cedar Yoga: 99.66
+        studio-hosting  2027-01-20 to 2028-01-20  96.33  1/3 of 289.00
+        panel-license   2027-03-15 to 2027-04-15   3.33  1/3 of 10.00
+
+      Total to charge back: 209.01
+      """
+  })
+}
+
+test "charged settles debts and credits in one run, and --undo takes it back" with scenarios {
+  with_corrections(() => {
+    lines = """
+      Birch Dental: 9.67
+        studio-hosting  2027-01-20 to 2028-01-20  13.00  1/3 of 289.00, less 83.33 charged
+        panel-license   2027-02-15 to 2027-03-15  -3.33  1/3 of 0.00, less 3.33 charged
+      """
+    before = read_file("ledger.json")
+    expect on("2027-04-01", "charged 'Birch Dental'") == "Charged back to {lines}"
+    expect output_of("history panel-license") == """
+      panel-license expires 2027-04-15.
+      2027-03-16: renewed from 2027-03-15 to 2027-04-15, for 10.00
+        Acme Bakery: 3.34
+        Birch Dental: 3.33, charged back on 2027-03-20
+        Cedar Yoga: 3.33
+      2027-02-16: renewed from 2027-02-15 to 2027-03-15, for 0.00
+        Acme Bakery: 0.00
+        Birch Dental: 0.00, charged back 3.33 on 2027-03-20, -3.33 on 2027-04-01
+        Cedar Yoga: 0.00
+      """
+    expect output_of("charged 'Birch Dental' --undo") == "Owed again by {lines}"
+    expect read_file("ledger.json") == before
+  })
+}
+
+test "--undo keeps the corrections, and prints even a share that's now 0.00" with scenarios {
+  with_corrections(() => {
+    expect output_of("charged 'Birch Dental' --undo") == """
+      Owed again by Birch Dental: 99.66
+        studio-hosting  2027-01-20 to 2028-01-20  96.33  1/3 of 289.00
+        panel-license   2027-02-15 to 2027-03-15   0.00  1/3 of 0.00
+        panel-license   2027-03-15 to 2027-04-15   3.33  1/3 of 10.00
+      """
+  })
+}
+
+test "a renewal keeps its clients after a correction to 0, or with no files" with scenarios {
+  with_corrections(() => {
+    write_file("sites.csv", "site,client,needs\n")
+    write_file("services.csv", "service,kind,provider,paid_by,price,months\n")
+    expect output_of("cost Panel-License 10 --to 2027-03-15") == """
+      panel-license: corrected from 0.00 to 10.00, for 2027-02-15 to 2027-03-15
+        Acme Bakery: 3.34
+        Birch Dental: 3.33, charged back on 2027-03-20
+        Cedar Yoga: 3.33
+      """
+  })
+}
+
+test "a renewal that never had a cost takes its clients from the files" with scenarios {
+  in_example(() => {
+    for year in [2027, 2028] { _ = output_of("record acme-domain {year}-01-30") }
+    saved = read_file("ledger.json")
+    expect output_of("cost acme-domain 0")
+      == "acme-domain: corrected from 0.00 to 0.00, for 2027-01-30 to 2028-01-30"
+    expect read_file("ledger.json") == saved
+
+    edit_services("acmebakery.example,Acme Bakery", "acmebakery.example,Cedar Yoga")
+    expect output_of("cost acme-domain 20").ends_with("2028-01-30\n  Cedar Yoga: 20.00")
+  })
+}
+
+test "a cost that no client shared stays her own" with scenarios {
+  in_example(() => {
+    write_file("sites.csv", "site,client,needs\n")
+    _ = owed_after("2027-01-20 2028-01-20")
+    write_file("sites.csv", "site,client,needs\nc.example,Cedar Yoga,cedar-domain\n")
+    expect output_of("cost cedar-domain 20")
+      == "cedar-domain: corrected from 16.50 to 20.00, for 2027-01-20 to 2028-01-20"
+    expect output_of("owed") == "Nothing is left to charge back."
+  })
+}
+
+test "cost needs a renewal, and an amount that's written as for --paid" with scenarios {
+  with_hosting_renewed(() => {
+    expect run_command("cost cedar-domain 5") == refused("cedar-domain has no renewal")
+    _ = output_of("record cedar-domain 2027-08-15")
+    expect run_command("cost cedar-domain 5") == refused("cedar-domain has no renewal")
+    expect run_command("cost studio-hosting 5 --to 2027-01-20")
+      == refused("studio-hosting has no renewal to 2027-01-20")
+    expect run_command("cost studio-hosting {each("-5", "1.250", "1,250", "$5", "")}").exit_code
+      == 2
+  })
+}
+
+test "lines or charges that add up to zero still count" with scenarios {
+  in_example(() => {
+    _ = owed_after("2027-01-20 2028-01-20")
+    _ = output_of("charged 'Cedar Yoga'")
+    _ = output_of("cost cedar-domain 0")
+    expect owed_after("") == "Total to charge back: -16.50"
+    expect owed_after("2029-01-20") == "Total to charge back: 0.00"
+    expect output_of("charged 'Cedar Yoga'").starts_with("Charged back to Cedar Yoga: 0.00\n")
+
+    _ = output_of("cost cedar-domain 0")
+    _ = output_of("charged 'Cedar Yoga'")
+    expect run_command("retract cedar-domain").exit_code == 1
+    _ = output_of("cost cedar-domain 5")
+    expect output_of("owed").contains("  5.00  5.00, less 0.00 charged\n")
+  })
+}
+
 test "a damaged ledger is never replaced" with scenarios {
   in_example(() => {
     write_file("ledger.json", `{"tracks":`)
@@ -949,6 +1134,7 @@ table Concurrent | arguments: Str {
   charged        | "--today 2027-01-06 charged 'Cedar Yoga'"
   undo           | "--today 2027-01-06 charged 'Cedar Yoga' --undo"
   retract        | "--today 2027-01-06 retract studio-hosting"
+  cost           | "--today 2027-01-06 cost studio-hosting 289"
   record_new     | "--today 2027-01-06 record acme-domain 2027-02-01"
   renew          | "--today 2027-01-06 import hostwell hostwell-february.csv --dates dmy"
 }
@@ -977,6 +1163,10 @@ test "whatever fails, each other change is saved whole or not at all" with scena
     "--today 2027-01-14 draft",
   )
   with_ledger(() => check_all_or_nothing(command))
+}
+
+test "whatever fails, a correction is saved whole or not at all" with scenarios {
+  with_ledger(() => check_all_or_nothing(Concurrent.cost.arguments))
 }
 
 test "two commands at once act as if one ran after the other" (

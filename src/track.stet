@@ -5,13 +5,14 @@ import time { Date }
 import ./bill { Bill, Charges }
 import ./chase { Chase }
 import ./inventory { Months }
+import ./money { Money }
 
 // The bill is made when the renewal is first seen, so later edits to the inventory don't change it.
 pub data Renewal {
   from: Date,
   to: Date,
   seen_on: Date,
-  bill: Bill? = none,    // none if the freelancer paid nothing
+  bill: Bill? = none,    // none if it has never had a cost
   chase: Chase? = none,  // the reminders that it ended, which go on if it's retracted
 }
 
@@ -20,11 +21,16 @@ pub fn Renewal.describe(self) -> Text {
   bill = @bill else return "{dates}, with nothing to charge back"
   if bill.shares.is_empty() { return "{dates}, for {bill.cost}, which no client shares" }
 
-  var text = "{dates}, for {bill.cost}"
-  for share in bill.shares { text.add("\n  {share.describe()}") }
-
-  text
+  "{dates}, for {bill.cost}{@share_lines()}"
 }
+
+// Each share comes after a line break.
+pub fn Renewal.share_lines(self) -> Text {
+  bill = @bill else return ""
+  bill.shares.map(share => "\n  {share.describe()}").join("")
+}
+
+pub fn Renewal.cost(self) -> Money { @bill?.cost else 0 }
 
 pub type Track {
   pub readonly name: Text,
@@ -75,7 +81,7 @@ pub fn Track.paid_until(self, term: Months) -> Date {
   var paid_until = @renewals.first()?.from else @expires
   for renewal in @renewals {
     terms = bill.terms_due(paid_until, renewal.from, renewal.to, term)
-    if terms > 0 or renewal.bill is not none {
+    if terms > 0 or renewal.cost() > 0 {
       paid_until = max(renewal.to, paid_until.plus_months(terms * term) else last_day)
     }
   }
@@ -135,4 +141,13 @@ pub fn Track.set_charges(edit self, renewal: Size, share: Size, charges: Charges
 
   edit bill = @renewals[renewal].bill else panic("only a renewal with a bill has shares")
   bill.set_charges(share, charges)
+}
+
+// Sets a renewal's whole cost. `clients` only share it if the renewal has never had one.
+pub fn Track.correct(edit self, renewal: Size, cost: Money, clients: [Text]) {
+  if edit @renewals[renewal].bill is some(bill) {
+    bill.correct(cost)
+  } else if cost > 0 {
+    @renewals[renewal].bill = Bill.new(cost, clients)
+  }
 }
