@@ -210,12 +210,27 @@ fn History.retract(edit self) {
 fn History.charge(edit self, is_undo: Bool) {
   client = @pick(client_names)
   service: Text? = if @one_in(3) { @pick(service_names) } else { none }
-  cents = if is_undo { @model.undo(client, service) } else { @model.charge(client, service) }
+  told = if is_undo { @model.undo(client, service) } else { @model.charge(client, service) }
 
   option = if is_undo { "--undo" } else { "" }
-  lines = @run("charged {@any_case(client)} {@any_case(service else "")} {option}", cents > 0)
-  heading = if is_undo { "owed again by" } else { "charged back to" }
-  if cents > 0 { expect lines[0] == "{heading} {client}: {cents_text(cents)}" }
+  command = "charged {@any_case(client)} {@any_case(service else "")} {option}"
+  expect @run(command, not told.is_empty()) == told
+}
+
+// The service may have left services.csv, and the date may be no renewal's.
+fn History.correct(edit self) {
+  name = @pick(service_names)
+  cents = @pick(prices + [0])
+  to: Date? = if @one_in(2) { @pick(@model.renewed_to(name) + [@model.today]) } else { none }
+  told = @model.correct(name, cents, to)
+
+  option = to.map(date => "--to {date}") else ""
+  expect @run("cost {@any_case(name)} {cents_text(cents)} {option}", not told.is_empty()) == told
+}
+
+fn History.show_history(edit self) {
+  name = @pick(@model.services).name
+  expect @run("history {name}")[1..] == @model.history(name)
 }
 
 fn History.impact(edit self) {
@@ -274,7 +289,9 @@ table Step       | for_money: Int | for_reminders: Int {
   record         | 4              | 1
   import_export  | 2              | 2
   retract        | 2              | 1
-  charge         | 3              | 1
+  correct        | 5              | 1
+  history        | 1              | 0
+  charge         | 5              | 1
   undo           | 2              | 1
   impact         | 1              | 1
   draft          | 1              | 10
@@ -289,6 +306,8 @@ fn History.take_step(edit self, step: Step) {
     :record => @record()
     :import_export => @import_export(@pick(providers), if @one_in(2) { @pick(kinds) } else { none })
     :retract => @retract()
+    :correct => @correct()
+    :history => @show_history()
     :charge => @charge(false)
     :undo => @charge(true)
     :impact => @impact()
@@ -300,9 +319,7 @@ fn History.take_step(edit self, step: Step) {
 }
 
 fn History.compare_reports(edit self) {
-  owed = @run("owed").map(line => copy line.cut_text(" 1/").0)
-  expect owed == @model.owed(client_names)
-
+  expect @run("owed") == @model.owed(client_names)
   expect @run("status")[1..] == @model.status()
 }
 
@@ -318,7 +335,7 @@ fn run_history(seed: u64, weight: fn(Step) -> Int) {
     history.import_export(service.provider, service.kind)
   }
 
-  for _ in 0..60 {
+  for _ in 0..80 {
     history.take_step(history.pick(steps))
     history.compare_reports()
   }

@@ -15,9 +15,20 @@ pub data Service {
 
 pub data Site { name: Text, client: Text, needs: List<Text> }
 
-// `run` says which `charged` marked it, counting all of them from the start.
-data Debt { client: Text, cents: Int, run: Int? = none }
-data Renewal { from: Date, to: Date, cents: Int, debts: List<Debt>, talk: Talk? }
+// `run` says which `charged` made it, counting all of them from the start.
+data Charge { cents: Int, on: Date, run: Int }
+data Debt { client: Text, cents: Int, charges: List<Charge> = [] }
+
+data Renewal {
+  from: Date,
+  to: Date,
+  seen_on: Date,
+  cents: Int,
+  has_had_cost: Bool,
+  debts: List<Debt>,
+  talk: Talk?,
+}
+
 data Known { expires: Date, renewals: List<Renewal> = [], talk: Talk? = none }
 
 // What was said to one payer about one expiry date. Levels are 1 to 5.
@@ -44,7 +55,9 @@ pub type Model {
 
 pub fn Model.new(today: Date, clients: [Text]) -> Model { Model { today, clients } }
 
-pub fn cents_text(cents: Int) -> Text { "{cents / 100}.{(cents % 100).zero_pad(2)}" }
+pub fn cents_text(cents: Int) -> Text {
+  "{if cents < 0 { "-" } else { "" }}{cents.abs() / 100}.{(cents.abs() % 100).zero_pad(2)}"
+}
 
 pub fn Model.expires(self, service: Str) -> Date? { @known.get(service)?.expires }
 
@@ -104,23 +117,105 @@ pub fn Model.record(edit self, service: Service, expires: Date, whole: Int, paid
   }
 
   cents = paid else if service.payer == "me" { terms * service.cents } else { 0 }
+  debts: List<Debt> = if cents > 0 { divide(cents, @new_debts(service)) } else { [] }
+  talk = @known[service.name].talk.map(ended => Talk { ..ended, drafted: none })
+  added = Renewal {
+    from,
+    to: expires,
+    seen_on: @today,
+    cents,
+    has_had_cost: cents > 0,
+    debts,
+    talk,
+  }
+
+  @known[service.name] = Known { expires, renewals: @known[service.name].renewals + [added] }
+  true
+}
+
+fn Model.new_debts(self, service: Service) -> List<Debt> {
   down = @sites_down(service.name)
   payers = @clients.filter(client => {
     client == service.payer or (service.payer == "me" and down.any(site => site.client == client))
   })
 
-  // Each in turn pays their part of what's left, rounded up.
+  payers.map(client => Debt { client, cents: 0 })
+}
+
+// Each in turn pays their part of what's left, rounded up.
+fn divide(cents: Int, among: [Debt]) -> List<Debt> {
   var debts = List<Debt>(), left = cents
-  for at, client in payers {
-    share = left.ceil_div(payers.size - at)
-    if share > 0 { debts.push(Debt { client, cents: share }) }
+  for at, debt in among {
+    share = left.ceil_div(among.size - at)
+    debts.push(Debt { ..debt, cents: share })
     left -= share
   }
 
-  talk = @known[service.name].talk.map(ended => Talk { ..ended, drafted: none })
-  renewals = @known[service.name].renewals + [Renewal { from, to: expires, cents, debts, talk }]
-  @known[service.name] = Known { expires, renewals }
-  true
+  debts
+}
+
+// The dates that the service's renewals ran to.
+pub fn Model.renewed_to(self, service: Str) -> List<Date> {
+  (@known.get(service) else return []).renewals.map(renewal => renewal.to)
+}
+
+// Returns the lines that `cost` prints, or none of them if the program has to refuse.
+pub fn Model.correct(edit self, name: Str, cents: Int, to: Date?) -> List<Text> {
+  at = @renewed_to(name).find_where(date => date == (to else @known[name].expires)) else return []
+  was = copy @known[name].renewals[at]
+  var debts = copy was.debts
+  if not was.has_had_cost {
+    service = @services.first_where(listed => listed.name == name) else return []
+    if cents > 0 { debts = @new_debts(service) }
+  }
+
+  now = Renewal {
+    ..was,
+    cents,
+    has_had_cost: was.has_had_cost or cents > 0,
+    debts: divide(cents, debts),
+  }
+
+  @known[name].renewals[at] = now
+
+  change = "corrected from {cents_text(was.cents)} to {cents_text(cents)}"
+  now.told("{name}: {change}, for {now.from} to {now.to}")
+}
+
+// The heading, and then a line for each share.
+fn Renewal.told(self, heading: Str) -> List<Text> {
+  var lines: List<Text> = [heading]
+  for debt in @debts {
+    var line = "{debt.client}: {cents_text(debt.cents)}"
+    is_whole = debt.charges.map(charge => charge.cents) == [debt.cents]
+    for at, charge in debt.charges {
+      line.add(if at == 0 { ", charged back" } else { "," })
+      if not is_whole { line.add(" {cents_text(charge.cents)}") }
+      line.add(" on {charge.on}")
+    }
+
+    lines.push(line)
+  }
+
+  lines
+}
+
+// The lines of `history`, less the heading.
+pub fn Model.history(self, service: Str) -> List<Text> {
+  var lines = List<Text>()
+  for renewal in reverse (@known.get(service) else return []).renewals {
+    var heading = "{renewal.seen_on}: renewed from {renewal.from} to {renewal.to}, "
+    if renewal.has_had_cost {
+      heading.add("for {cents_text(renewal.cents)}")
+      if renewal.debts.is_empty() { heading.add(", which no client shares") }
+    } else {
+      heading.add("with nothing to charge back")
+    }
+
+    lines += renewal.told(heading)
+  }
+
+  lines
 }
 
 // The services that an export is about, or none of them if the program has to refuse it.
@@ -139,62 +234,80 @@ pub fn Model.retract(edit self, service: Str) -> Bool {
     return true
   }
 
-  if latest.debts.any(debt => debt.run is not none) { return false }
+  if latest.debts.any(debt => not debt.charges.is_empty()) { return false }
   @known[service] = Known { expires: latest.from, renewals, talk: latest.talk }
   true
 }
 
-// Changes each of a client's marks that equals `was`, and returns the total of those shares.
-fn Model.remark(edit self, client: Str, service: Text?, was: Int?, now: Int?) -> Int {
-  var total = 0
-  for name, edit known in @known {
-    for edit renewal in known.renewals {
-      for edit debt in renewal.debts {
-        if debt.client == client and (service else name) == name and debt.run == was {
-          debt.run = now
-          total += debt.cents
+fn Debt.left(self) -> Int { @cents - @charges.sum(charge => charge.cents) }
+
+// One of a client's debts, with its line in `owed`.
+data Item { service: Text, renewal: Size, position: Size, debt: Debt, line: Text }
+
+fn Model.items(self, client: Str, service: Text?) -> List<Item> {
+  var items = List<Item>()
+  for name, known in @known {
+    for at, renewal in known.renewals {
+      for position, debt in renewal.debts {
+        if debt.client != client or (service else name) != name { continue }
+
+        var line = "{name} {renewal.from} to {renewal.to} {cents_text(debt.left())}"
+        if renewal.debts.size > 1 { line.add(" 1/{renewal.debts.size} of") }
+        if renewal.debts.size > 1 or debt.charges.size > 0 {
+          line.add(" {cents_text(renewal.cents)}")
         }
+
+        if debt.charges.size > 0 {
+          line.add(", less {cents_text(debt.cents - debt.left())} charged")
+        }
+
+        items.push(Item { service: name, renewal: at, position, debt, line })
       }
     }
   }
 
-  total
+  items
 }
 
-// This and `undo` return the amount, which is 0 if the program has to refuse.
-pub fn Model.charge(edit self, client: Str, service: Text?) -> Int {
+fn listing(heading: Str, items: [Item]) -> List<Text> {
+  if items.is_empty() { return [] }
+  total = items.sum(item => item.debt.left())
+  ["{heading}: {cents_text(total)}"] + items.map(item => copy item.line)
+}
+
+// This and `undo` return the lines to print, or none of them if the program has to refuse.
+pub fn Model.charge(edit self, client: Str, service: Text?) -> List<Text> {
   @runs += 1
-  @remark(client, service, none, @runs)
-}
-
-pub fn Model.undo(edit self, client: Str, service: Text?) -> Int {
-  for run in reverse 1..=@runs {
-    total = @remark(client, service, run, none)
-    if total > 0 { return total }
+  open = @items(client, service).filter(item => item.debt.left() != 0)
+  for item in open {
+    charge = Charge { cents: item.debt.left(), on: @today, run: @runs }
+    @known[item.service].renewals[item.renewal].debts[item.position].charges.push(charge)
   }
 
-  0
+  listing("charged back to {client}", open)
 }
 
-// The lines that `owed` prints for these clients, without the notes such as "1/3 of 10.00".
+pub fn Model.undo(edit self, client: Str, service: Text?) -> List<Text> {
+  before = @items(client, service)
+  latest = before.flat_map(item => item.debt.charges.map(charge => charge.run)).max() else return []
+  for item in before {
+    edit debt = @known[item.service].renewals[item.renewal].debts[item.position]
+    debt.charges.retain(charge => charge.run != latest)
+  }
+
+  listing("owed again by {client}", @items(client, service).filter(item => not before.has(item)))
+}
+
+// The lines that `owed` prints for these clients.
 pub fn Model.owed(self, everyone: [Text]) -> List<Text> {
   var lines = List<Text>(), total = 0
   for client in everyone.sorted() {
-    var items = List<Text>(), subtotal = 0
-    for name, known in @known {
-      for renewal in known.renewals {
-        for debt in renewal.debts.filter(debt => debt.client == client and debt.run is none) {
-          items.push("{name} {renewal.from} to {renewal.to} {cents_text(debt.cents)}")
-          subtotal += debt.cents
-        }
-      }
-    }
-
-    if subtotal > 0 { lines += ["{client}: {cents_text(subtotal)}"] + items }
-    total += subtotal
+    open = @items(client, none).filter(item => item.debt.left() != 0)
+    lines += listing(client, open)
+    total += open.sum(item => item.debt.left())
   }
 
-  if total == 0 { return ["nothing is left to charge back."] }
+  if lines.is_empty() { return ["nothing is left to charge back."] }
   lines + ["total to charge back: {cents_text(total)}"]
 }
 

@@ -8,7 +8,7 @@ awk 'BEGIN {
   print "service,kind,provider,paid_by,price,months,needs" > "services.csv"
   print "host,hosting,P,me,1000.01,12," > "services.csv"
   print "name,expires\nhost,2027-01-10" > "first.csv"
-  print "name,expires\nhost,2028-01-10" > "second.csv"
+  print "name,expires,price\nhost,2028-01-10," > "second.csv"
   for (n = 0; n < 3000; n++) {
     client = "client" int(n / 3)
     if (n % 3 == 0) print client "," client "@example.com" > "clients.csv"
@@ -16,12 +16,12 @@ awk 'BEGIN {
     print "domain" n ",domain,P," client ",12,12," > "services.csv"
     print "plugin" n ",license,P,me,10,12,host" > "services.csv"
     print "domain" n ",2027-01-20\nplugin" n ",2027-01-25" > "first.csv"
-    print "domain" n ",2028-01-20\nplugin" n ",2028-01-25" > "second.csv"
+    print "domain" n ",2028-01-20,12\nplugin" n ",2028-01-25,10" > "second.csv"
   }
 }'
 
 run() { "$PROGRAM" --today 2027-01-06 "$@" > output; }
-import_all() { for kind in domain hosting license; do run import P "$1" --kind $kind; done; }
+import_all() { for kind in domain hosting license; do run import P "$@" --kind $kind; done; }
 start=$(date +%s)
 
 import_all first.csv
@@ -36,13 +36,20 @@ run sent
 run draft
 grep -qx 'No reminders are due.' output
 run answered domain7
-import_all second.csv
+import_all second.csv --price-column price
 run owed
 grep -qx 'Total to charge back: 31000.01' output
 run charged client0
 grep -qx 'Charged back to client0: 31.01' output
 run charged client0 --undo
 grep -qx 'Owed again by client0: 31.01' output
+run charged client1
+run cost host 0
+[ "$(wc -l < output)" -eq 1001 ]
+run owed
+grep -qx 'client1: -1.00' output
+run cost domain7 15
+grep -qx '  client2: 15.00' output
 run history host
 run retract plugin9
 run record plugin9 2028-01-25 --paid 11
