@@ -132,8 +132,23 @@ pub fn Bill.new(cost: Money, clients: [Text]) -> Bill {
   Bill { cost, shares }
 }
 
+// Nobody pays more than a cent above anybody else, and the odd cents go to those who come first.
+pub spec fn Bill.is_even(self) -> Bool {
+  (every one in @shares {
+    every other in @shares { one.amount.units <= other.amount.units + 1 }
+  }) and every at in 1..@shares.size { @shares[at - 1].amount >= @shares[at].amount }
+}
+
+pub spec fn Bill.has_clients_and_charges_of(self, was: Bill) -> Bool {
+  @shares.size == was.shares.size and every at, share in @shares {
+    share.client == was.shares[at].client and share.charges == was.shares[at].charges
+  }
+}
+
 // Divides another cost among the same clients, who keep the charges that were made.
 pub fn Bill.correct(edit self, cost: Money) {
+  claim @cost == cost and @is_even() and @has_clients_and_charges_of(old self)
+
   var divided = Bill.new(cost, @shares.map(share => share.client))
   for at, share in @shares { divided.set_charges(at, share.charges) }
   self = divided

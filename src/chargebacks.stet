@@ -183,17 +183,38 @@ pub fn mark_charged(edit ledger: Ledger, client: Str, service: Text?, today: Dat
     }
   }
 
+  claim if succeeds {
+    any place: Place { share_at(ledger, place) != share_at(old ledger, place) }
+  }
+
   open = lines_of(ledger, client, service).filter(line => line.share.owed() != 0)
   if open.is_empty() {
     fail Problem { message: "{client} owes nothing{for_service(service)}" }
   }
 
   run = next_run(ledger, client)
-  put_charges(edit ledger, open.map(line => settled(line, today, run)))
+  put_charges(edit ledger, settle_all(open, today, run))
+  prove share_at(ledger, open[0].place) != share_at(old ledger, open[0].place)
   "Charged back to {open[0].share.client}: {total(open)}\n{itemize(ledger, open)}"
 }
 
+fn settle_all(lines: [Line], today: Date, run: Int) -> List<Line> {
+  claim every line in lines {
+    any now in result { now.place == line.place }
+  }
+
+  claim every now in result {
+    any line in lines {
+      line.place == now.place and is_settled(now.share, line.share, today, run)
+    }
+  }
+
+  lines.map(line => settled(line, today, run))
+}
+
 fn settled(line: Line, today: Date, run: Int) -> Line {
+  claim result.place == line.place and is_settled(result.share, line.share, today, run)
+
   charge = Charge { amount: line.share.owed(), on: today, run }
   Line { ..line, share: Share { ..line.share, charges: line.share.charges + [charge] } }
 }
@@ -327,8 +348,28 @@ pub fn undo_reverses_charged(
     every place: Place { share_at(ledger, place) == share_at(old ledger, place) }
   }
 
+  spec run = next_run(ledger, client)
   _ = mark_charged(edit ledger, client, service, today)
-  _ = undo_charged(edit ledger, client, if repeats_service { service } else { none })
+  undone: Text? = if repeats_service { service } else { none }
+
+  // The latest run is the one that was just made.
+  prove every place: Place {
+    if share_at(ledger, place) is some(share) and is_for(client, undone, place.service, share) {
+      if share_at(old ledger, place) == share {
+        share.charges.last()?.run is not some(its) or its < run
+      } else {
+        share.charges.last()?.run == run
+      }
+    }
+  }
+
+  prove every place: Place {
+    if share_at(ledger, place) is some(share) and is_for(client, undone, place.service, share) {
+      is_latest_mark(share, ledger, client, undone) == (share_at(old ledger, place) != share)
+    }
+  }
+
+  _ = undo_charged(edit ledger, client, undone)
 }
 
 fn for_service(service: Text?) -> Text { service.map(name => " for {name}") else "" }
@@ -356,12 +397,14 @@ fn lines_of(ledger: Ledger, client: Str, service: Text?) -> List<Line> {
 // Gives the share at each line's place that line's charges.
 fn put_charges(edit ledger: Ledger, lines: [Line]) {
   claim every place: Place {
-    (share_at(ledger, place) == share_at(old ledger, place)
-        and lines.all(line => line.place != place))
-      or any line in lines {
+    if lines.any(line => line.place == place) {
+      any line in lines {
         line.place == place
           and has_charges(share_at(ledger, place), share_at(old ledger, place), line)
       }
+    } else {
+      share_at(ledger, place) == share_at(old ledger, place)
+    }
   }
 
   for line in lines { put_one(edit ledger, line) }

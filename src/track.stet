@@ -44,8 +44,24 @@ pub type Track {
   claim if @renewals.last() is some(latest) { latest.to == @expires }
   // Only `observe` can move the expiry date forward.
   claim every method except [observe] { @expires <= old @expires }
+  // While a renewal stands, only `correct` changes its shares.
+  claim every method except [correct] {
+    every at in 0..min(@renewals.size, old @renewals.size) {
+      has_same_debts(@renewals[at].bill, (old @renewals)[at].bill)
+    }
+  }
 
 pub Track is Json
+
+// So the date that a renewal ran to says which one it is.
+pub proof fn ends_are_in_order(track: Track, count: Size) {
+  require count <= track.renewals.size
+  claim every later in 0..count {
+    every earlier in 0..later { track.renewals[earlier].to < track.renewals[later].to }
+  }
+
+  if count > 0 { ends_are_in_order(track, count - 1) }
+}
 
 // The first date only says where things stand. It isn't a renewal.
 pub fn Track.new(name: Str, expires: Date) -> Track { Track { name, expires } }
@@ -143,8 +159,38 @@ pub fn Track.set_charges(edit self, renewal: Size, share: Size, charges: Charges
   bill.set_charges(share, charges)
 }
 
+// The cost is divided evenly among the bill's own clients, whose charges stay as they were.
+pub spec fn is_corrected(now: Bill?, before: Bill?, cost: Money, clients: [Text]) -> Bool {
+  if before is none and cost == 0 { return now is none }
+  bill = now else return false
+  bill.cost == cost
+    and bill.is_even()
+    and if before is some(was) {
+      bill.has_clients_and_charges_of(was)
+    } else {
+      bill.shares.size == clients.size and every at, share in bill.shares {
+        share.client == clients[at] and share.charges.is_empty()
+      }
+    }
+}
+
+// Every date, reminder and other bill is the same.
+pub spec fn Track.differs_only_in_bill(self, was: Track, renewal: Int) -> Bool {
+  @name == was.name
+    and @expires == was.expires
+    and @chase == was.chase
+    and @renewals.size == was.renewals.size
+    and every at, now in @renewals {
+      was.renewals[at]
+        == if at == renewal { Renewal { ..now, bill: was.renewals[at].bill } } else { now }
+    }
+}
+
 // Sets a renewal's whole cost. `clients` only share it if the renewal has never had one.
 pub fn Track.correct(edit self, renewal: Size, cost: Money, clients: [Text]) {
+  claim @differs_only_in_bill(old self, renewal)
+  claim is_corrected(@renewals[renewal].bill, (old @renewals)[renewal].bill, cost, clients)
+
   if edit @renewals[renewal].bill is some(bill) {
     bill.correct(cost)
   } else if cost > 0 {
