@@ -62,7 +62,6 @@ pub fn correct(
 
   // A bill outlives its service's row, so the files are only asked if there's no bill.
   clients = if track.renewals[at].bill is none { clients_now(inventory, service) } else { [] }
-  prove can_correct(track, inventory, key, to)
   track.correct(at, cost, clients)
 
   renewal = track.renewals[at]
