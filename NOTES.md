@@ -1,11 +1,9 @@
 # Notes
 
 ## Open questions
-- **May one export's prices have two currency signs, if services.csv shows none?** For now it's
-  refused, at the second sign, since shares of different services are added up. The alternative is
-  to compare each sign only with services.csv.
-- **Should `cost SERVICE 0` fix the clients of a renewal that never had a cost?** For now it changes
-  nothing, as `--paid 0` makes no shares either, and a later `cost` goes by the files of its day.
+- **Should a statement's "Needed by" name other clients' sites?** The ticket says "the sites that
+  depend on the service", which for a shared one includes theirs. Rule 3 forbids that, so it names
+  only the client's own.
 
 ## Rules that must always hold
 1. Only a later expiry date for that very service closes its renewal. A promise, an old export or a
@@ -22,6 +20,8 @@
 9. Silence never raises a reminder until a week after I said that it was sent.
 10. While a renewal stands, only `cost` changes its shares. It never changes an expiry date, a
     reminder, another renewal's bill or a charge that I've made.
+11. A statement has exactly the lines and the total that `charged CLIENT` would settle at that moment.
+12. Printing a statement changes nothing that the program remembers.
 
 ## Other rules
 - Reminders are due 30, 14, 7 and 2 days before expiry and on the day after it, and a week of silence
@@ -57,6 +57,8 @@
   before the day on which the service's first reminder is due.
 - Amounts are all in one currency, so a services.csv with two currency signs is refused. They have a
   point and no commas, and one with three places, such as 1.250, is refused.
+- An export whose prices have two currency signs is refused at the second, even if services.csv shows
+  none, since shares of different services are added up.
 - Odd cents go to the clients who came first in clients.csv when the renewal first had a cost.
 - A first term counts once at least half of it was added, and further terms only if they're whole,
   to within a week. A month is taken at its average length, so half a year is 183 days.
@@ -67,6 +69,8 @@
   `cost`, whoever depends on the service by then.
 - `cost` also corrects a service that has left services.csv, unless it would need the files to find
   the renewal's clients.
+- `cost SERVICE 0` changes nothing for a renewal that never had a cost, as `--paid 0` makes no shares
+  either. A later `cost` goes by the files of its day.
 - Each `retract` takes back one more date.
 - An earlier version's mark is a charge of the whole share. Those that were saved before runs of
   `charged` were numbered are taken back a day at a time, the latest day first, and only after all
@@ -76,3 +80,4 @@
 - `charged CLIENT` settles all of the client's lines at that moment, credits included, even if they
   add up to zero.
 - A share whose charges add up to zero still counts as charged, so its line ends "less 0.00 charged".
+- A statement's item has no "Needed by" if only other clients' sites depend on the service now.
