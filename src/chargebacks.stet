@@ -9,8 +9,8 @@ import ./problem { Problem }
 import ./track { Renewal, Track }
 
 // A share, and where it is in the ledger.
-data Line { place: Place, share: Share }
-data Place { service: Text, renewal: Size, position: Size }
+pub data Line { place: Place, share: Share }
+pub data Place { service: Text, renewal: Size, position: Size }
 
 spec fn shares_of(renewal: Renewal) -> [Share] {
   if renewal.bill is some(bill) { bill.shares } else { [] }
@@ -155,6 +155,16 @@ spec fn is_for(client: Str, service: Text?, key: Text, share: Share) -> Bool {
     and (service is not some(name) or key == unicode.name_key(name))
 }
 
+// What `charged` would settle now, in the order of `owed`. Fails if there's nothing.
+pub fn open_lines(ledger: Ledger, client: Str, service: Text?) -> List<Line> {
+  open = lines_of(ledger, client, service).filter(line => line.share.owed() != 0)
+  if open.is_empty() {
+    fail Problem { message: "{client} owes nothing{for_service(service)}" }
+  }
+
+  open
+}
+
 // `now` is the share `was`, with one more charge, for exactly what was left.
 spec fn is_settled(now: Share?, was: Share, today: Date, run: Int) -> Bool {
   now is some(share)
@@ -187,11 +197,7 @@ pub fn mark_charged(edit ledger: Ledger, client: Str, service: Text?, today: Dat
     any place: Place { share_at(ledger, place) != share_at(old ledger, place) }
   }
 
-  open = lines_of(ledger, client, service).filter(line => line.share.owed() != 0)
-  if open.is_empty() {
-    fail Problem { message: "{client} owes nothing{for_service(service)}" }
-  }
-
+  open = open_lines(ledger, client, service)
   run = next_run(ledger, client)
   put_charges(edit ledger, settle_all(open, today, run))
   prove share_at(ledger, open[0].place) != share_at(old ledger, open[0].place)
@@ -428,7 +434,7 @@ fn put_one(edit ledger: Ledger, line: Line) {
   track.set_charges(line.place.renewal, line.place.position, line.share.charges)
 }
 
-fn total(lines: [Line]) -> Amount {
+pub fn total(lines: [Line]) -> Amount {
   claim if succeeds { result.units == lines.sum(line => owed_on(line.share)) }
 
   var sum: Amount = 0
@@ -439,15 +445,28 @@ fn total(lines: [Line]) -> Amount {
   sum
 }
 
+// A line as it's printed.
+pub data Words { service: Text, dates: Text, amount: Text, working: Text? }
+
+pub fn Line.words(self, ledger: Ledger) -> Words {
+  track = ledger.tracks.get(@place.service) else panic("a line comes from a track")
+  renewal = track.renewals[@place.renewal]
+  bill = renewal.bill else panic("a line comes from a bill")
+
+  Words {
+    service: track.name,
+    dates: "{renewal.from} to {renewal.to}",
+    amount: "{@share.owed()}",
+    working: working(bill, @share),
+  }
+}
+
 fn itemize(ledger: Ledger, lines: [Line]) -> Text {
   var rows = List<List<Text>>()
   for line in lines {
-    track = ledger.tracks.get(line.place.service) else panic("a line comes from a track")
-    renewal = track.renewals[line.place.renewal]
-    bill = renewal.bill else panic("a line comes from a bill")
-
-    var row: List<Text> = ["", track.name, "{renewal.from} to {renewal.to}", "{line.share.owed()}"]
-    if working(bill, line.share) is some(note) { row.push(note) }
+    words = line.words(ledger)
+    var row: List<Text> = ["", words.service, words.dates, words.amount]
+    if words.working is some(note) { row.push(note) }
     rows.push(row)
   }
 

@@ -175,6 +175,12 @@ fn Names.needs_in(self, row: Row) -> List<Size> {
   needs
 }
 
+pub fn Inventory.find_client(self, name: Str) -> Size {
+  key = unicode.name_key(name)
+  @clients.find_where(client => unicode.name_key(client.name) == key)
+    else fail Problem { message: "{name} isn't in clients.csv" }
+}
+
 pub fn Inventory.find_service(self, name: Str) -> Size {
   key = unicode.name_key(name)
   @services.find_where(service => unicode.name_key(service.name) == key)

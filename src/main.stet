@@ -19,6 +19,7 @@ import ./money
 import ./problem { Problem }
 import ./reports
 import ./sheet
+import ./statement
 import ./storage
 import ./wording
 
@@ -45,6 +46,7 @@ type Command =
   | sent(payers: List<Text>)  // note that you sent the latest drafts, or just those to these payers
   | answered(service: Text, AnswerOptions)  // note that the payer has answered
   | owed  // list what you paid for and haven't charged back
+  | statement(client: Text)  // print a message that tells a client what they owe
   | charged(client: Text, service: Text?, ChargeOptions)  // note that you charged a client back
 
 data ChargeOptions {
@@ -113,6 +115,7 @@ fn run(options: Options) -> Text {
     :sent(payers) => desk.mark_sent(payers)
     :answered(name, said) => desk.note_answer(name, said.promised)
     :owed => chargebacks.owed(storage.load_ledger(folder))
+    :statement(client) => statement.message(inventory, storage.load_ledger(folder), client)
     :charged(client, service, how) => desk.mark_charged(client, service, how.undo)
   }
 }

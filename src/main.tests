@@ -1070,6 +1070,45 @@ test "lines or charges that add up to zero still count" with scenarios {
   })
 }
 
+test "a statement has the client's lines of owed, under their listed name" with scenarios {
+  with_corrections(() => {
+    write_file("clients.csv", "client,email\nBIRCH dental,new@birchdental.example\n")
+    write_file("sites.csv", "site,client,needs\n")
+    write_file("services.csv", "service,kind,provider,paid_by,price,months\n")
+    expect output_of("statement 'birch DENTAL'") == """
+      To: new@birchdental.example
+      Subject: Renewals that I paid for you
+
+      Hello BIRCH dental,
+
+      * studio-hosting, 2027-01-20 to 2028-01-20: 13.00 (1/3 of 289.00, less 83.33 charged)
+      * panel-license, 2027-02-15 to 2027-03-15: -3.33 (1/3 of 0.00, less 3.33 charged)
+
+      Total due: 9.67
+      """
+    expect run_command("statement 'Cedar Yoga'") == refused("Cedar Yoga isn't in clients.csv")
+  })
+}
+
+test "a statement is refused if owed has no line for the client" with scenarios {
+  with_corrections(() => {
+    _ = output_of("charged 'Acme Bakery'")
+    client = each("Acme Bakery", "Dune Books")
+    expect run_command("statement '{client}'") == refused("{client} owes nothing")
+  })
+}
+
+test "a statement doesn't start a ledger, or save an old one in the new form" with scenarios {
+  in_example(() => {
+    expect run_command("statement 'Acme Bakery'") == refused("Acme Bakery owes nothing")
+    expect read_file("ledger.json") is none
+
+    write_file("ledger.json", ledger_with_marks)
+    expect output_of("statement 'Acme Bakery'").ends_with("Total due: 90.02")
+    expect read_file("ledger.json") == ledger_with_marks
+  })
+}
+
 test "a damaged ledger is never replaced" with scenarios {
   in_example(() => {
     write_file("ledger.json", `{"tracks":`)
@@ -1110,7 +1149,8 @@ test "a total that's too large is refused, and marks nothing as charged" with sc
     }
 
     saved = read_file("ledger.json")
-    expect run_command(each("owed", "charged 'Cedar Yoga'")) == refused("the total is too large")
+    command = each("owed", "statement 'Cedar Yoga'", "charged 'Cedar Yoga'")
+    expect run_command(command) == refused("the total is too large")
     expect read_file("ledger.json") == saved
   })
 }
@@ -1125,9 +1165,10 @@ test "a ledger whose shares or dates don't add up is refused" with scenarios {
   })
 }
 
-// The commands that change the ledger, and one that reads it.
+// The commands that change the ledger, and two that read it.
 table Concurrent | arguments: Str {
   status         | "--today 2027-01-06 status"
+  statement      | "--today 2027-01-06 statement 'Cedar Yoga'"
   draft          | "--today 2027-01-06 draft"
   sent           | "--today 2027-01-06 sent"
   answered       | "--today 2027-01-06 answered studio-hosting"
