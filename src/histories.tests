@@ -217,6 +217,16 @@ fn History.charge(edit self, is_undo: Bool) {
   expect @run(command, not told.is_empty()) == told
 }
 
+fn History.statement(edit self) {
+  client = @pick(client_names)
+  told = @model.statement(client)
+  before = read_file("ledger.json")
+  lines = @run("statement {@any_case(client)}", not told.is_empty())
+  expect lines == told
+  expect read_file("ledger.json") == before
+  @expect_no_others(client, lines)
+}
+
 // The service may have left services.csv, and the date may be no renewal's.
 fn History.correct(edit self) {
   name = @pick(service_names)
@@ -247,15 +257,17 @@ fn History.draft(edit self) {
   lines = @run("draft")
   expect lines.filter(line => telling.any(start => line.starts_with(start))) == @model.draft()
 
-  // No line at all of a client's message names another client, or one of their sites.
   for message in lines.split_where(line => line.starts_with("---")) {
     reader = message[0].trim_prefix("to: ").trim_suffix("@mail.example")
-    if not client_names.has(reader) { continue }
-
-    text = message.join("\n")
-    expect client_names.all(client => client == reader or not text.contains(client))
-    expect @model.sites.all(site => site.client == reader or not text.contains(site.name))
+    if client_names.has(reader) { @expect_no_others(reader, message) }
   }
+}
+
+// No line at all of a client's message names another client, or one of their sites.
+fn History.expect_no_others(self, reader: Str, message: [Text]) {
+  text = message.join("\n")
+  expect client_names.all(client => client == reader or not text.contains(client))
+  expect @model.sites.all(site => site.client == reader or not text.contains(site.name))
 }
 
 fn History.mark_sent(edit self) {
@@ -291,6 +303,7 @@ table Step       | for_money: Int | for_reminders: Int {
   retract        | 2              | 1
   correct        | 5              | 1
   history        | 1              | 0
+  statement      | 4              | 0
   charge         | 5              | 1
   undo           | 2              | 1
   impact         | 1              | 1
@@ -308,6 +321,7 @@ fn History.take_step(edit self, step: Step) {
     :retract => @retract()
     :correct => @correct()
     :history => @show_history()
+    :statement => @statement()
     :charge => @charge(false)
     :undo => @charge(true)
     :impact => @impact()
@@ -335,7 +349,7 @@ fn run_history(seed: u64, weight: fn(Step) -> Int) {
     history.import_export(service.provider, service.kind)
   }
 
-  for _ in 0..80 {
+  for _ in 0..90 {
     history.take_step(history.pick(steps))
     history.compare_reports()
   }

@@ -311,6 +311,31 @@ pub fn Model.owed(self, everyone: [Text]) -> List<Text> {
   lines + ["total to charge back: {cents_text(total)}"]
 }
 
+// Rewords each of the client's lines in `owed`. Returns nothing if the program has to refuse.
+pub fn Model.statement(self, client: Str) -> List<Text> {
+  open = @items(client, none).filter(item => item.debt.left() != 0)
+  if open.is_empty() or not @clients.has(client) { return [] }
+
+  var lines: List<Text> = [
+    "to: {client}@mail.example",
+    "subject: renewals that i paid for you",
+    "hello {client},",
+  ]
+  for item in open {
+    words = item.line.words().list()
+    ending = if words.size > 5 { " ({words[5..].join(" ")})" } else { "" }
+    lines.push("* {words[0]}, {words[1..4].join(" ")}: {words[4]}{ending}")
+
+    sites = @sites_down(item.service).filter(site => site.client == client)
+    if not sites.is_empty() {
+      lines.push("needed by: {sites.map(site => site.name).join(", ")}")
+    }
+  }
+
+  total = open.sum(item => item.debt.left())
+  lines + ["total {if total < 0 { "credit" } else { "due" }}: {cents_text(total.abs())}"]
+}
+
 // The lines of `status`, less the heading.
 pub fn Model.status(self) -> List<Text> {
   @services

@@ -39,6 +39,9 @@ run answered domain7
 import_all second.csv --price-column price
 run owed
 grep -qx 'Total to charge back: 31000.01' output
+run statement client0
+grep -qx '  Needed by: site0, site1, site2' output
+grep -qx 'Total due: 31.01' output
 run charged client0
 grep -qx 'Charged back to client0: 31.01' output
 run charged client0 --undo
@@ -53,5 +56,15 @@ grep -qx '  client2: 15.00' output
 run history host
 run retract plugin9
 run record plugin9 2028-01-25 --paid 11
+
+# The longest statement is for a client who has every site.
+mkdir sole && cp clients.csv services.csv first.csv second.csv sole
+sed '2,$s/,client[0-9]*,/,client0,/' sites.csv > sole/sites.csv
+cd sole
+import_all first.csv
+import_all second.csv
+run statement client0
+[ "$(grep -c '^  Needed by: ' output)" -eq 3001 ]
+grep -qx 'Total due: 31000.01' output
 
 echo "3,000 sites took $(( $(date +%s) - start )) s"
