@@ -16,7 +16,7 @@ spec fn shares_of(renewal: Renewal) -> [Share] {
   if renewal.bill is some(bill) { bill.shares } else { [] }
 }
 
-spec fn share_at(ledger: Ledger, place: Place) -> Share? {
+pub spec fn share_at(ledger: Ledger, place: Place) -> Share? {
   track = try ledger.tracks.get(place.service)
   shares_of(try track.renewals.get(place.renewal)).get(place.position)
 }
@@ -36,7 +36,7 @@ spec fn has_shares_of(lines: [Line], service: Text, track: Track) -> Bool {
 }
 
 // These amounts are in cents.
-spec fn owed_on(share: Share) -> Int { share.amount.units - share.cents_charged() }
+pub spec fn owed_on(share: Share) -> Int { share.amount.units - share.cents_charged() }
 spec fn owed_for(renewal: Renewal) -> Int { shares_of(renewal).sum(share => owed_on(share)) }
 spec fn owed_in(track: Track) -> Int { track.renewals.sum(renewal => owed_for(renewal)) }
 
@@ -47,6 +47,7 @@ spec fn outstanding(ledger: Ledger) -> Int {
 // This goes by the ledger alone, so a debt outlives its client's or its service's row.
 fn all_lines(ledger: Ledger) -> List<Line> {
   claim has_every_share(result, ledger)
+  claim result.all_distinct(line => line.place)
   claim result.sum(line => owed_on(line.share)) == outstanding(ledger)
 
   var lines = List<Line>()
@@ -54,6 +55,9 @@ fn all_lines(ledger: Ledger) -> List<Line> {
     invariant every done, known in ledger.tracks {
       _rest.has(done) or has_shares_of(lines, done, known)
     }
+
+    invariant lines.all_distinct(line => line.place)
+    invariant every line in lines { not _rest.has(line.place.service) }
 
     lines.append(track_lines(service, track))
   }
@@ -63,6 +67,7 @@ fn all_lines(ledger: Ledger) -> List<Line> {
 
 fn track_lines(service: Text, track: Track) -> List<Line> {
   claim has_shares_of(result, service, track)
+  claim result.all_distinct(line => line.place)
   claim every line in result {
     line.place.service == service
       and line.place.renewal < track.renewals.size
@@ -75,12 +80,19 @@ fn track_lines(service: Text, track: Track) -> List<Line> {
   for renewal, renewed in track.renewals {
     invariant lines.sum(line => owed_on(line.share))
       == track.renewals[..renewal].sum(done => owed_for(done))
+    invariant lines.all_distinct(line => line.place)
+    invariant every line in lines { line.place.renewal < renewal }
 
     bill = renewed.bill else continue
     spec before = lines.sum(line => owed_on(line.share))
     for position, share in bill.shares {
       invariant lines.sum(line => owed_on(line.share))
         == before + bill.shares[..position].sum(done => owed_on(done))
+      invariant lines.all_distinct(line => line.place)
+      invariant every line in lines {
+        line.place.renewal < renewal
+          or (line.place.renewal == renewal and line.place.position < position)
+      }
 
       lines.push(Line { place: Place { service, renewal, position }, share })
     }
@@ -155,8 +167,31 @@ spec fn is_for(client: Str, service: Text?, key: Text, share: Share) -> Bool {
     and (service is not some(name) or key == unicode.name_key(name))
 }
 
+// `lines` has each of the client's shares that differs from its charges, once, and no other.
+pub spec fn are_open_lines(lines: [Line], ledger: Ledger, client: Str, service: Text?) -> Bool {
+  lines.all_distinct(line => line.place)
+    and (every line in lines {
+      share_at(ledger, line.place) == line.share
+        and is_for(client, service, line.place.service, line.share)
+        and owed_on(line.share) != 0
+    })
+    and every place: Place {
+      if share_at(ledger, place) is some(share)
+          and is_for(client, service, place.service, share)
+          and owed_on(share) != 0 {
+        lines.has(Line { place, share })
+      }
+    }
+}
+
 // What `charged` would settle now, in the order of `owed`. Fails if there's nothing.
 pub fn open_lines(ledger: Ledger, client: Str, service: Text?) -> List<Line> {
+  claim if succeeds {
+    result.size > 0 and are_open_lines(result, ledger, client, service)
+  }
+
+  claim if fails { are_open_lines([], ledger, client, service) }
+
   open = lines_of(ledger, client, service).filter(line => line.share.owed() != 0)
   if open.is_empty() {
     fail Problem { message: "{client} owes nothing{for_service(service)}" }
@@ -383,6 +418,7 @@ fn for_service(service: Text?) -> Text { service.map(name => " for {name}") else
 fn client_key(line: Line) -> Text { unicode.name_key(line.share.client) }
 
 fn lines_of(ledger: Ledger, client: Str, service: Text?) -> List<Line> {
+  claim result.all_distinct(line => line.place)
   claim every line in result {
     share_at(ledger, line.place) == line.share
       and is_for(client, service, line.place.service, line.share)

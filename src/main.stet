@@ -93,6 +93,7 @@ data Desk { folder: Path, today: Date, inventory: Inventory }
 fn run(options: Options) -> Text {
   // A crash between two saves would leave a command half done.
   claim storage.change_ledger.calls.size <= 1
+  claim if options.command is :statement(_) { storage.change_ledger never called }
 
   folder: Path = options.dir?.path() else "."
   today = options.today else local_date()
