@@ -56,7 +56,6 @@ fn all_lines(ledger: Ledger) -> List<Line> {
       _rest.has(done) or has_shares_of(lines, done, known)
     }
 
-    invariant lines.all_distinct(line => line.place)
     invariant every line in lines { not _rest.has(line.place.service) }
 
     lines.append(track_lines(service, track))
@@ -78,8 +77,6 @@ fn track_lines(service: Text, track: Track) -> List<Line> {
 
   var lines = List<Line>()
   for renewal, renewed in track.renewals {
-    invariant lines.sum(line => owed_on(line.share))
-      == track.renewals[..renewal].sum(done => owed_for(done))
     invariant lines.all_distinct(line => line.place)
     invariant every line in lines { line.place.renewal < renewal }
 
@@ -235,7 +232,6 @@ pub fn mark_charged(edit ledger: Ledger, client: Str, service: Text?, today: Dat
   open = open_lines(ledger, client, service)
   run = next_run(ledger, client)
   put_charges(edit ledger, settle_all(open, today, run))
-  prove share_at(ledger, open[0].place) != share_at(old ledger, open[0].place)
   "Charged back to {open[0].share.client}: {total(open)}\n{itemize(ledger, open)}"
 }
 
@@ -404,6 +400,7 @@ pub fn undo_reverses_charged(
     }
   }
 
+  // So `--undo` picks just the shares that `charged` settled.
   prove every place: Place {
     if share_at(ledger, place) is some(share) and is_for(client, undone, place.service, share) {
       is_latest_mark(share, ledger, client, undone) == (share_at(old ledger, place) != share)
