@@ -117,3 +117,122 @@ Each of these follows README.md or NOTES.md. I saw each happen, and each could h
 I also saw the limits that the owner has already accepted: a monthly plan that was restarted after
 a lapse was billed for eight months, two of six 21-day terms went unbilled, and a 181-day half year
 cost nothing. The open question in NOTES.md, on "Needed by", is still the owner's to answer.
+
+## 2027-01-07, a second review, of commit d198152
+
+The code is as it was for the review above, so its five bugs still stand. I read the code, and ran
+the built program where that review didn't. I tried ledgers that three earlier versions had saved,
+and gave the new ledger back to those versions. I tried commands that are dated out of order, plans
+that run for 28 or 30 days, a provider that changes, and an export that's repeated after `retract`.
+I also tried about forty forms of export and date, names in other scripts, a linked or cut CSV file,
+a save that's stopped by a size limit, a ring of 3,000 services and an export of 300,000 lines.
+
+I found no panic and no damaged ledger, and nothing took a second. The old ledgers gave the same
+debts and status, and could be corrected, charged and undone. Each bug below ends with exit 0.
+
+### Bugs, worst first
+
+They're numbered on from the review above, and each starts in a fresh copy of example/.
+
+**6. One term is billed twice, after a free extension and a grace period.** Unlike bug 1, this
+needs no edit to the files.
+
+    renewals record panel-license 2027-01-01
+    renewals record panel-license 2027-01-15 --paid 0    # two free weeks
+    renewals record panel-license 2027-01-18             # three days of grace
+    renewals record panel-license 2027-02-15             # the one month that she paid for
+
+- Right: 10.00 in all, as it is without 2027-01-18. README.md says that a term which arrives in parts
+  is billed once, and NOTES.md that a free extension isn't billed if `--paid` makes it 0.
+- Seen: 10.00 for the three days, and 10.00 again for the rest. Cedar Yoga's statement has both.
+- The same for a year: cedar-domain at 2027-01-01, 2027-07-01 with `--paid 0`, 2027-07-04 and
+  2028-07-01 is billed 33.00 for 16.50.
+
+**7. On a plan that renews every 28 or 30 days, a term that follows a grace period is never
+billed.** Unlike bug 2, this needs no change of `months` and no free extension, which are the only
+causes that README.md gives.
+
+    for day in 07-01 07-29 08-26 09-23 10-21 11-18; do renewals record panel-license 2026-$day; done
+    renewals record panel-license 2026-11-25    # a week of grace
+    renewals record panel-license 2026-12-16    # the rest of the sixth term
+
+- Right: 60.00 in all, as it is without 2026-11-25. These terms are at most three days short, so
+  README.md's exception for terms that are over a week short doesn't apply.
+- Seen: both parts say `with nothing to charge back`, and `owed` has 50.00.
+- The same with 30-day terms from 2026-07-01, if the week of grace comes after thirty of them.
+
+**8. Another domain's date renews a domain with ß in its name.** straße.example and strasse.example
+are two domains, and one account may well hold both.
+
+    # in services.csv, cedar-domain is listed as straße.example
+    renewals record cedar-domain 2027-01-12
+    printf 'Domain,Expires\nstrasse.example,2028-01-12\n' > a.csv
+    renewals import namely a.csv
+    renewals --today 2027-01-07 draft
+
+- Right: the line is skipped, and the Urgent reminder goes on. Rule 1 says that only a date for that
+  very service closes its renewal. Both names are in lower case, so they differ by more than case.
+- Seen: `renewed from 2027-01-12 to 2028-01-12, for 16.50`, and `No reminders are due.` five days
+  before it lapses.
+- An export with both domains, on different dates, is refused as `listed twice`. A services.csv
+  with both at one provider is refused too, which stops every command.
+
+**9. An answer that's noted late covers a reminder that was sent after it.** She finds a mail of
+January 10 only after sending the next reminder, and enters it under its own date.
+
+    renewals record birch-domain 2027-02-06
+    renewals --today 2027-01-07 draft; renewals --today 2027-01-07 sent
+    renewals --today 2027-01-14 draft; renewals --today 2027-01-14 sent
+    renewals --today 2027-01-10 answered birch-domain
+    renewals --today 2027-01-21 draft
+
+- Right: an Urgent reminder, since that of January 14 has had a week of silence. NOTES.md says that
+  an answer covers the reminders sent before it.
+- Seen: `No reminders are due.`, and `status` says `reminder on 2027-01-14, answered`. The next one
+  comes on January 30, and tells the client that the last reminder was answered.
+
+**10. A reminder that's dated in the future erases the real one.** The month is mistyped once.
+
+    renewals record birch-domain 2027-02-06
+    renewals --today 2027-01-07 draft; renewals --today 2027-01-07 sent
+    renewals --today 2027-02-07 draft; renewals --today 2027-02-07 sent
+    renewals --today 2027-01-14 draft
+
+- Right: a Reminder, as it is without the third line. NOTES.md says that a reminder whose `sent` is
+  dated after today doesn't count, and the Notice of January 7 is a week old and unanswered.
+- Seen: a first Notice again, and `status` shows no last reminder.
+
+### For the owner to decide
+
+Each of these follows README.md or NOTES.md, or could fairly be wanted. I saw each happen.
+
+- **How should a service get an earlier date when it moves?** studio-hosting was paid to 2028-01-20,
+  and then moved to another provider's monthly plan that ran to 2027-04-01. That date was `ignored`,
+  and on April 2 no reminder was due. `retract` would drop a real bill, and is refused once it's
+  charged. README.md doesn't say to rename the service.
+- **Should a date that she retracted come back by itself?** After `retract studio-hosting`, importing
+  hostwell-february.csv again renewed it, billed 250.00 and ended its Last call. Rule 1 says that a
+  repeated export never closes a renewal, but this is also how she'd redo a bill after mending
+  sites.csv.
+- **Is 4,000 days still the right limit?** 2038-01-19, the last date of a 32-bit clock, can stand for
+  "never". It's skipped today, but is believed from 2027-02-06 on. It then billed 1310.00 for the
+  monthly panel-license.
+- **Should she be told when a client lets a shared service lapse?** With Acme Bakery paying for
+  studio-hosting, and the date past, `draft` had only the message to Acme. Nothing in it said that
+  Birch's and Cedar's sites were at risk. She'd have to run `status` or `impact`.
+- **May a reminder call a service by another client's domain?** With that plan listed as
+  birchdental.example, Acme's reminder was about `birchdental.example (hosting at Hostwell)`. Rule 3
+  keeps other clients' sites out of a message, but this is the provider's name for the plan.
+- **Should a new client share months from before they came?** Six months of panel-license were
+  entered at once, just after a fourth client was added, and that client owed 15.00 of the 60.00.
+  `cost` can't change who shares a bill.
+- **Should a whole price that's paid early cover the rest of its term?** A 30-day grace period with
+  `--paid 16.50`, and then the rest of that year, billed cedar-domain twice. So did `cost` in place
+  of `--paid`.
+- **Should a price that comes too late be mentioned?** After hostwell-march.csv was imported without
+  `--price-column`, importing it again with that option only said `unchanged`. The month stayed at
+  10.00, with no word that the export says 12.50.
+
+A clients.csv that's a link to a file outside the folder is refused, with advice about package.stet
+that's meant for a programmer. An export with a footer line, or with the same heading twice, is
+refused whole. None of these loses anything.
