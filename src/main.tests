@@ -562,6 +562,71 @@ test "a term that was billed past the calendar's end isn't billed again" with sc
   })
 }
 
+// Each entry is a date, which may have options after it. Returns the last line of `owed`.
+fn owed_for(service: Str, entries: [Str]) -> Text {
+  for entry in entries { _ = on("2027-01-07", "record {service} {entry}") }
+  owed_after("")
+}
+
+test "a grace period after a free extension isn't billed" with scenarios {
+  in_example(() => {
+    _ = owed_for("panel-license", ["2027-01-01"])
+    expect on("2027-01-07", "record panel-license 2027-01-15 --paid 0")
+      == "panel-license: renewed from 2027-01-01 to 2027-01-15, with nothing to charge back"
+    expect on("2027-01-15", "record panel-license 2027-01-18")
+      == "panel-license: renewed from 2027-01-15 to 2027-01-18, with nothing to charge back"
+    expect owed_for("panel-license", ["2027-02-15"]) == "Total to charge back: 10.00"
+  })
+}
+
+test "a free extension of over half a term doesn't hide the next term" with scenarios {
+  in_example(() => {
+    expect owed_for("panel-license", [
+      "2027-01-20",
+      "2027-02-05 --paid 0",
+      "2027-02-12",
+      "2027-03-05",
+    ]) == "Total to charge back: 10.00"
+  })
+}
+
+test "cost 0 makes an extension free, even if it had no bill" with scenarios {
+  in_example(() => {
+    _ = owed_for("panel-license", ["2027-01-01", "2027-01-15"])
+    _ = output_of("cost panel-license 0")
+    expect owed_for("panel-license", ["2027-01-18", "2027-02-15"]) == "Total to charge back: 10.00"
+  })
+}
+
+test "a 28-day term is billed after a grace period" with scenarios {
+  in_example(() => {
+    for day in "07-01 07-29 08-26 09-23 10-21 11-18 11-25".words() {
+      _ = on("2027-01-07", "record panel-license 2026-{day}")
+    }
+
+    expect owed_for("panel-license", ["2026-12-16"]) == "Total to charge back: 60.00"
+  })
+}
+
+test "a year that the client paid for isn't billed as half of her two years" with scenarios {
+  in_example(() => {
+    edit_services("me,16.50,12", "Cedar Yoga,16.50,12")
+    _ = owed_after("2026-01-20 2027-01-20")
+    edit_services("Cedar Yoga,16.50,12", "me,33.00,24")
+    expect owed_after("2027-01-21 2029-01-20") == "Total to charge back: 33.00"
+  })
+}
+
+test "a longer term is billed after a grace period" with scenarios {
+  in_example(() => {
+    edit_services("250.00,12", "60.00,3")
+    _ = owed_for("studio-hosting", ["2026-10-01", "2027-01-01"])
+    edit_services("60.00,3", "120.00,6")
+    expect owed_for("studio-hosting", ["2027-01-15", "2027-07-01"])
+      == "Total to charge back: 180.00"
+  })
+}
+
 test "--paid overrides the price and the payer, and is never silently dropped" with scenarios {
   in_example(() => {
     expect run_command("record acme-domain 2027-01-30 --paid 20")
