@@ -22,6 +22,8 @@
     reminder, another renewal's bill or a charge that I've made.
 11. A statement has exactly the lines and the total that `charged CLIENT` would settle at that moment.
 12. Printing a statement changes nothing that the program remembers.
+13. One grace period after a whole term, or after a renewal that I made free, never changes what's
+    billed in all.
 
 ## Other rules
 - Reminders are due 30, 14, 7 and 2 days before expiry and on the day after it, and a week of silence
@@ -33,7 +35,8 @@
   that was added, even after a lapse and restart, or for short terms. The amount is printed when it's
   recorded.
 - Half a term is billed at the full price, and the rest of that term is then free. So free extensions
-  that add up to half a term are billed too, unless `--paid` or `cost` makes them 0.
+  that add up to half a term are billed too, unless `--paid` or `cost` makes them 0. If whole terms
+  come before that rest, it's still free after them.
 - Names are matched without regard to case. A service's history goes by its name, so renaming one
   starts it afresh. What's owed under the old name stays on the list.
 - In the three CSV files, a column with an unknown heading is refused, and so is text under no
@@ -62,15 +65,17 @@
 - Odd cents go to the clients who came first in clients.csv when the renewal first had a cost.
 - A first term counts once at least half of it was added, and further terms only if they're whole,
   to within a week. A month is taken at its average length, so half a year is 183 days.
-- Time is counted from the end of what earlier renewals paid for, going by the `months` that's listed
-  now. Days left over from a billed renewal are free. A whole term that's added at once is always
-  billed.
+- Time is counted from the end of what earlier renewals paid for. Days left over from a billed
+  renewal are free, and a term that's up to a week short covers no time past its own date. A whole
+  term that's added at once, or after a grace period, is always billed.
+- A grace period is under half a term, and counts towards the next renewal at that renewal's
+  `months`. A price of 0 in services.csv or an export doesn't count as making a renewal free.
 - If no client's site depends on a service, its cost is the freelancer's own. It stays so after a
   `cost`, whoever depends on the service by then.
 - `cost` also corrects a service that has left services.csv, unless it would need the files to find
   the renewal's clients.
-- `cost SERVICE 0` changes nothing for a renewal that never had a cost, as `--paid 0` makes no shares
-  either. A later `cost` goes by the files of its day.
+- `cost SERVICE 0` makes no shares for a renewal that never had a cost, just as `--paid 0` doesn't. A
+  later `cost` goes by the files of its day.
 - Each `retract` takes back one more date.
 - An earlier version's mark is a charge of the whole share. Those that were saved before runs of
   `charged` were numbered are taken back a day at a time, the latest day first, and only after all

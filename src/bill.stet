@@ -184,7 +184,7 @@ fn terms_bought(from: Date, to: Date, term: Months) -> Int {
   if half_months < term { 0 } else { max(whole_terms(from, to, term), 1) }
 }
 
-fn whole_terms(from: Date, to: Date, term: Months) -> Int {
+pub fn whole_terms(from: Date, to: Date, term: Months) -> Int {
   (time.days_between(from, to) + slack_days) * months_in_cycle / days_in_cycle / term
 }
 

@@ -53,6 +53,7 @@ pub fn correct(
       renewal.to == (to else was.expires)
         and now.differs_only_in_bill(was, at)
         and is_corrected(now.renewals[at].bill, renewal.bill, cost, listed_clients(inventory, key))
+        and now.renewals[at].is_free() == (cost == 0)
     }
   }
 

@@ -40,8 +40,9 @@ test "later renewals are billed as if --paid had given the corrected amount" (
   expect costs(added, wrong, right) == costs(added, right, none)
 }
 
-test "a grace period that's corrected to 0 no longer counts as paid for" {
+test "a grace period that's corrected to 0 isn't billed as part of a later renewal" {
   expect costs([120, 120], 1, none) == [0.01, 0.00]
-  expect costs([120, 120], 1, 0) == [0.00, 10.00]
+  expect costs([120, 120], 1, 0) == [0.00, 0.00]
+  expect costs([120, 183], 1, 0) == [0.00, 10.00]
   expect costs([120, 120], 0, 1) == [0.01, 0.00]
 }

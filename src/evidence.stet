@@ -7,7 +7,7 @@ import ./inventory { Inventory, Service }
 import ./ledger { Ledger, key_of }
 import ./money { Amount, Money }
 import ./problem { Problem }
-import ./track { Renewal, Track, is_uncharged }
+import ./track { Renewal, Track, is_uncharged, plan_of }
 
 // What a provider says about the service at this position in the inventory.
 pub data Evidence {
@@ -124,6 +124,8 @@ fn enter_one(
         and now.renewals.last() is some(added)
         and now.renewals == was.renewals + [added]
         and is_billed(added, evidence.paid else usual_cost(service, was, evidence), clients)
+        and added.is_free() == (evidence.paid == 0)
+        and added.plan?.months == service.term
     }
   } else {
     fails
@@ -157,7 +159,10 @@ fn enter_one(
 
   cost = evidence.paid else usual_cost(service, track, evidence)
   bill: Bill? = if cost > 0 { Bill.new(cost, clients) } else { none }
-  if track.observe(expires, today, bill) is some(renewal) { return renewal.describe() }
+  is_waived = evidence.paid == 0
+  if track.observe(expires, today, bill, plan_of(service), is_waived) is some(renewal) {
+    return renewal.describe()
+  }
 
   if evidence.paid is not none {
     fail Problem { message: "--paid needs a renewal, but {expires} isn't after {track.expires}" }
@@ -206,8 +211,7 @@ pub fn retract(edit ledger: Ledger, service: Service) -> Text {
 }
 
 spec fn cents_due(service: Service, track: Track, evidence: Evidence) -> Int {
-  paid_until = track.paid_until(service.term)
-  terms = bill.terms_due(paid_until, track.expires, evidence.expires, service.term)
+  terms = track.cover(plan_of(service)).terms(track.expires, evidence.expires, service.term)
   if service.payer != :me { return 0 }
   if evidence.price is some(price) { price.units * terms } else { service.price.units * terms }
 }
@@ -220,8 +224,7 @@ fn usual_cost(service: Service, track: Track, evidence: Evidence) -> Money {
 
   if service.payer != :me { return 0 }
 
-  paid_until = track.paid_until(service.term)
-  terms = bill.terms_due(paid_until, track.expires, evidence.expires, service.term)
+  terms = track.cover(plan_of(service)).terms(track.expires, evidence.expires, service.term)
   cents = (evidence.price else service.price).units.checked_mul(terms)
     else fail Problem { message: "the cost of {service.name} is too large" }
   Amount.units(cents)

@@ -627,6 +627,53 @@ test "a longer term is billed after a grace period" with scenarios {
   })
 }
 
+// Saves panel-license's renewals as an earlier version did. Those to `billed` dates cost 10.00.
+fn write_old_renewals(dates: Str, billed: Str = "") {
+  days = dates.words().list()
+  var renewals = List<Text>()
+  for at in 1..days.size {
+    bill = if billed.contains(days[at]) { `, "bill": {"cost": 10.00, "shares": []}` } else { "" }
+    span = "\"from\": \"{days[at - 1]}\", \"to\": \"{days[at]}\""
+    renewals.push("\{{span}, \"seen_on\": \"2027-01-07\"{bill}}")
+  }
+
+  ledger =
+    `{"tracks": {"panel-license": {"name": "panel-license", "expires": "END", "renewals": []}}}`
+  write_file(
+    "ledger.json",
+    ledger.replace("END", days[days.size - 1]).replace("[]", "[{renewals.join(",")}]"),
+  )
+}
+
+test "a grace period that an earlier version saved doesn't hide a 28-day term" with scenarios {
+  in_example(() => {
+    billed = "2026-07-29 2026-08-26 2026-09-23 2026-10-21 2026-11-18"
+    write_old_renewals("2026-07-01 {billed} 2026-11-25", billed)
+    expect on("2027-01-07", "record panel-license 2026-12-16") == """
+      panel-license: renewed from 2026-11-25 to 2026-12-16, for 10.00
+        Acme Bakery: 3.34
+        Birch Dental: 3.33
+        Cedar Yoga: 3.33
+      """
+  })
+}
+
+test "a term of hers that an earlier version saved with no bill was free" with scenarios {
+  in_example(() => {
+    write_old_renewals("2027-01-20 2027-02-05")
+    expect owed_for("panel-license", ["2027-02-12", "2027-03-05"]) == "Total to charge back: 10.00"
+  })
+}
+
+test "old renewals stop going by the files once there's a new one" with scenarios {
+  in_example(() => {
+    write_old_renewals("2027-01-01 2027-02-01", "2027-02-01")
+    _ = owed_for("panel-license", ["2027-03-01"])
+    edit_services("10.00,1", "20.00,2")
+    expect owed_for("panel-license", ["2027-04-05"]) == "Total to charge back: 30.00"
+  })
+}
+
 test "--paid overrides the price and the payer, and is never silently dropped" with scenarios {
   in_example(() => {
     expect run_command("record acme-domain 2027-01-30 --paid 20")
@@ -1085,10 +1132,10 @@ test "a renewal keeps its clients after a correction to 0, or with no files" wit
 test "a renewal that never had a cost takes its clients from the files" with scenarios {
   in_example(() => {
     for year in [2027, 2028] { _ = output_of("record acme-domain {year}-01-30") }
-    saved = read_file("ledger.json")
+    saved = read_file("ledger.json") else panic("record saved it")
     expect output_of("cost acme-domain 0")
       == "acme-domain: corrected from 0.00 to 0.00, for 2027-01-30 to 2028-01-30"
-    expect read_file("ledger.json") == saved
+    expect read_file("ledger.json") == saved.replace(`"is_waived": false`, `"is_waived": true`)
 
     edit_services("acmebakery.example,Acme Bakery", "acmebakery.example,Cedar Yoga")
     expect output_of("cost acme-domain 20").ends_with("2028-01-30\n  Cedar Yoga: 20.00")

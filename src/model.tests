@@ -25,6 +25,8 @@ data Renewal {
   seen_on: Date,
   cents: Int,
   has_had_cost: Bool,
+  months: Int,  // as listed when it was entered
+  is_made_free: Bool,
   debts: List<Debt>,
   talk: Talk?,
 }
@@ -74,23 +76,53 @@ pub fn Model.sites_down(self, lapsed: Str) -> List<Site> {
   @sites.filter(site => site.needs.any(needed => down.has(needed)))
 }
 
-// Counts up until neither the time added nor the time unpaid is enough for another term.
-fn terms_for(service: Service, paid_until: Date, from: Date, to: Date) -> Int {
-  term_days = F64(service.months) * 365.2425 / 12.0
-  unpaid = F64(time.days_between(paid_until, to))
-  longer = max(unpaid, F64(time.days_between(from, to)))
-  var terms = if unpaid >= term_days / 2.0 { 1 } else { 0 }
-  while F64(terms + 1) * term_days <= longer + 7.0 { terms += 1 }
+// How many terms fit in these days, if the last may be a week short.
+fn whole_terms(days: Int, months: Int) -> Int {
+  var terms = 0
+  while F64((terms + 1) * months) * 365.2425 / 12.0 <= F64(days + 7) { terms += 1 }
   terms
 }
 
-fn paid_until(service: Service, known: Known) -> Date {
-  [.., latest] = known.renewals else return known.expires
-  before = Known { expires: latest.from, renewals: known.renewals[..known.renewals.size - 1] }
-  was = paid_until(service, before)
-  terms = terms_for(service, was, latest.from, latest.to)
-  if terms == 0 and latest.cents == 0 { return was }
-  max(latest.to, was.plus_months(terms * service.months) else panic("histories are short"))
+// Where a service's earlier renewals leave the next one, in days from its expiry date.
+data Balance {
+  ahead: Int = 0,            // paid for beyond it, or negative if some before it aren't
+  grace: Int = 0,            // since the last term or free renewal ended
+  open: (Int, Int)? = none,  // how much of a billed term has come so far, and its months
+}
+
+fn Balance.terms_for(self, days: Int, months: Int) -> Int {
+  unpaid = days - @ahead
+  has_half = F64(unpaid) >= F64(months) * 365.2425 / 24.0
+  max(whole_terms(max(unpaid, @grace + days), months), if has_half { 1 } else { 0 })
+}
+
+fn balance(renewals: [Renewal]) -> Balance {
+  [.., latest] = renewals else return Balance {}
+  was = balance(renewals[..renewals.size - 1])
+  days = time.days_between(latest.from, latest.to)
+  terms = was.terms_for(days, latest.months)
+  left = was.ahead - days
+  if latest.is_made_free or (terms == 0 and latest.cents > 0) {
+    return Balance { ahead: max(left, 0) }
+  }
+
+  if terms == 0 {
+    (so_far, months) = was.open else return Balance { ahead: left, grace: was.grace + days }
+    if whole_terms(so_far + days, months) == 0 {
+      return Balance { ahead: left, open: (so_far + days, months) }
+    }
+
+    return Balance { ahead: min(left, 0), grace: max(-left, 0) }
+  }
+
+  end = latest.from.plus_days(was.ahead)?.plus_months(terms * latest.months)
+    else panic("histories are short")
+  ahead = max(time.days_between(latest.to, end), 0)
+  if whole_terms(was.grace + days, latest.months) == 0 {
+    return Balance { ahead, open: (-left, latest.months) }
+  }
+
+  Balance { ahead: min(ahead, was.ahead + was.grace) }
 }
 
 // True if this date would start tracking or renew, and is over 4,000 days after today.
@@ -110,10 +142,11 @@ pub fn Model.record(edit self, service: Service, expires: Date, whole: Int, paid
   if expires <= from { return paid is none }
   if @is_far_news(service, expires) and service.payer == "me" and paid is none { return false }
 
-  terms = if whole > 0 {
+  before = balance(@known[service.name].renewals)
+  terms = if whole > 0 and before.grace == 0 {
     whole
   } else {
-    terms_for(service, paid_until(service, @known[service.name]), from, expires)
+    before.terms_for(time.days_between(from, expires), service.months)
   }
 
   cents = paid else if service.payer == "me" { terms * service.cents } else { 0 }
@@ -125,6 +158,8 @@ pub fn Model.record(edit self, service: Service, expires: Date, whole: Int, paid
     seen_on: @today,
     cents,
     has_had_cost: cents > 0,
+    months: service.months,
+    is_made_free: paid == 0,
     debts,
     talk,
   }
@@ -173,6 +208,7 @@ pub fn Model.correct(edit self, name: Str, cents: Int, to: Date?) -> List<Text> 
     ..was,
     cents,
     has_had_cost: was.has_had_cost or cents > 0,
+    is_made_free: cents == 0,
     debts: divide(cents, debts),
   }
 

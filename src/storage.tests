@@ -2,7 +2,7 @@ import time { Date }
 import ./bill { Bill, Charge }
 import ./chase { Chase }
 import ./money { Money }
-import ./track { Track }
+import ./track { Plan, Track }
 
 data Entry {
   service: Text,
@@ -11,6 +11,8 @@ data Entry {
   clients: List<Text>,
   charge: (Money, Date, Int?)?,
   chase: Chase?,
+  plan: Plan,
+  is_waived: Bool,
 }
 
 // A ledger that was saved and then couldn't be read would stop every later command.
@@ -20,7 +22,8 @@ test "whatever is saved reads back the same" (entries: List<Entry>) {
     edit track =
       ledger.tracks.get_or_insert(entry.service, Track.new(entry.service, Date.from_day_number(0)))
     bill = entry.cost.map(cost => Bill.new(cost, entry.clients))
-    if track.observe(entry.expires, entry.expires, bill) is some(renewal)
+    if track.observe(entry.expires, entry.expires, bill, entry.plan, entry.is_waived)
+          is some(renewal)
         and renewal.bill?.shares.first() is not none
         and entry.charge is some((amount, on, run)) {
       track.set_charges(track.renewals.size - 1, 0, [Charge { amount, on, run }])

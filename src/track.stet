@@ -4,16 +4,26 @@ import json { Json }
 import time { Date }
 import ./bill { Bill, Charges }
 import ./chase { Chase }
-import ./inventory { Months }
+import ./cover { Cover }
+import ./inventory { Months, Service }
 import ./money { Money }
+
+// What services.csv says about a service, as far as that decides what a renewal covers.
+pub data Plan { months: Months, is_mine: Bool }
+
+pub fn plan_of(service: Service) -> Plan {
+  Plan { months: service.term, is_mine: service.payer == :me }
+}
 
 // The bill is made when the renewal is first seen, so later edits to the inventory don't change it.
 pub data Renewal {
   from: Date,
   to: Date,
   seen_on: Date,
-  bill: Bill? = none,    // none if it has never had a cost
-  chase: Chase? = none,  // the reminders that it ended, which go on if it's retracted
+  bill: Bill? = none,       // none if it has never had a cost
+  chase: Chase? = none,     // the reminders that it ended, which go on if it's retracted
+  plan: Plan? = none,       // none if an earlier version saved it
+  is_waived: Bool = false,  // she gave its cost as 0 while it had no bill
 }
 
 pub fn Renewal.describe(self) -> Text {
@@ -31,6 +41,11 @@ pub fn Renewal.share_lines(self) -> Text {
 }
 
 pub fn Renewal.cost(self) -> Money { @bill?.cost else 0 }
+
+// She made it free, by `--paid 0` or `cost`.
+pub fn Renewal.is_free(self) -> Bool {
+  if @bill is some(bill) { bill.cost == 0 } else { @is_waived }
+}
 
 pub type Track {
   pub readonly name: Text,
@@ -67,13 +82,22 @@ pub proof fn ends_are_in_order(track: Track, count: Size) {
 pub fn Track.new(name: Str, expires: Date) -> Track { Track { name, expires } }
 
 // Takes in an expiry date from the provider, and returns the renewal that it shows, if any.
-pub fn Track.observe(edit self, expires: Date, today: Date, bill: Bill?) -> Renewal? {
+pub fn Track.observe(
+  edit self,
+  expires: Date,
+  today: Date,
+  bill: Bill?,
+  plan: Plan,
+  is_waived: Bool,
+) -> Renewal? {
   claim (result is not none) == (expires > old @expires)
   claim if result is some(renewal) {
     @expires == expires
       and renewal.from == old @expires
       and renewal.to == expires
       and renewal.bill == bill
+      and renewal.plan == plan
+      and renewal.is_waived == is_waived
       and @renewals == old @renewals + [renewal]
       and @chase is none
   } else {
@@ -83,26 +107,43 @@ pub fn Track.observe(edit self, expires: Date, today: Date, bill: Bill?) -> Rene
   if expires <= @expires { return none }
 
   ended = @chase.take().map(chase => Chase { ..chase, drafted: none })
-  renewal = Renewal { from: @expires, to: expires, seen_on: today, bill, chase: ended }
+  renewal = Renewal {
+    from: @expires,
+    to: expires,
+    seen_on: today,
+    bill,
+    chase: ended,
+    plan,
+    is_waived,
+  }
+
   @renewals.push(renewal)
   @expires = expires
   renewal
 }
 
-const last_day = Date { year: 9999, month: 12, day: 31 }
-
-// The date up to which the renewals so far account for the service's time. What is left over after
-// a renewal's terms, such as a free month, is never carried on to a later bill.
-pub fn Track.paid_until(self, term: Months) -> Date {
-  var paid_until = @renewals.first()?.from else @expires
+// Each renewal goes by the plan that it was entered on. Those that were saved without one go by the
+// first that was saved, or by `listed` until there is one.
+pub fn Track.cover(self, listed: Plan) -> Cover {
+  oldest = @renewals.first_where(renewal => renewal.plan is not none)?.plan else listed
+  var cover = Cover(@renewals.first()?.from else @expires)
   for renewal in @renewals {
-    terms = bill.terms_due(paid_until, renewal.from, renewal.to, term)
-    if terms > 0 or renewal.cost() > 0 {
-      paid_until = max(renewal.to, paid_until.plus_months(terms * term) else last_day)
+    plan = renewal.plan else oldest
+
+    // Earlier versions didn't save `--paid 0`, but it shows where a term of hers has no bill.
+    seems_free = renewal.plan is none
+      and renewal.bill is none
+      and plan.is_mine
+      and cover.terms(renewal.from, renewal.to, plan.months) > 0
+
+    cover = if renewal.is_free() or seems_free {
+      cover.up_to(renewal.to)
+    } else {
+      cover.after(renewal.from, renewal.to, plan.months, renewal.cost() > 0)
     }
   }
 
-  paid_until
+  cover
 }
 
 pub spec fn is_uncharged(renewal: Renewal) -> Bool {
@@ -136,11 +177,21 @@ pub fn Track.retract(edit self) -> Renewal? {
 
 // A wrong date that's taken back leaves no trace, except that a draft from before it can no longer
 // be marked as sent.
-pub fn retract_undoes_observe(track: Track, wrong: Date, today: Date, bill: Bill?) -> Bool {
+pub fn retract_undoes_observe(
+  track: Track,
+  wrong: Date,
+  today: Date,
+  bill: Bill?,
+  plan: Plan,
+  is_waived: Bool,
+) -> Bool {
   claim result
 
   var mended = copy track
-  if mended.observe(wrong, today, bill) is none or mended.retract() is none { return true }
+  if mended.observe(wrong, today, bill, plan, is_waived) is none or mended.retract() is none {
+    return true
+  }
+
   mended == Track { ..track, chase: track.chase.map(chase => Chase { ..chase, drafted: none }) }
 }
 
@@ -182,7 +233,11 @@ pub spec fn Track.differs_only_in_bill(self, was: Track, renewal: Int) -> Bool {
     and @renewals.size == was.renewals.size
     and every at, now in @renewals {
       was.renewals[at]
-        == if at == renewal { Renewal { ..now, bill: was.renewals[at].bill } } else { now }
+        == if at == renewal {
+          Renewal { ..now, bill: was.renewals[at].bill, is_waived: was.renewals[at].is_waived }
+        } else {
+          now
+        }
     }
 }
 
@@ -190,10 +245,13 @@ pub spec fn Track.differs_only_in_bill(self, was: Track, renewal: Int) -> Bool {
 pub fn Track.correct(edit self, renewal: Size, cost: Money, clients: [Text]) {
   claim @differs_only_in_bill(old self, renewal)
   claim is_corrected(@renewals[renewal].bill, (old @renewals)[renewal].bill, cost, clients)
+  claim @renewals[renewal].is_free() == (cost == 0)
 
   if edit @renewals[renewal].bill is some(bill) {
     bill.correct(cost)
   } else if cost > 0 {
     @renewals[renewal].bill = Bill.new(cost, clients)
+  } else {
+    @renewals[renewal].is_waived = true
   }
 }
