@@ -750,6 +750,28 @@ test "dollars aren't added to euros" with scenarios {
   })
 }
 
+test "one export's euros aren't added to another's dollars" with scenarios {
+  in_example(() => {
+    _ = on("2027-01-07", "record cedar-domain 2027-08-15")
+    _ = on("2027-01-07", "record studio-hosting 2027-01-20")
+    saved = read_file("ledger.json")
+    write_file("a.csv", "Domain,Expires,Price\ncedaryoga.example,2028-08-15,€20.00\n")
+    write_file("b.csv", "Product,Expires,Price\nVPS 2,2028-01-20,$300.00\n")
+    euros = "--today 2027-01-07 import namely a.csv --price-column Price"
+    dollars = "--today 2027-01-07 import hostwell b.csv --price-column Price"
+    advice = "so put your own currency sign on a price in services.csv"
+    expect run_command(euros) == refused("a.csv: line 2: this price is in €, {advice}")
+    expect run_command(dollars) == refused("b.csv: line 2: this price is in $, {advice}")
+    expect read_file("ledger.json") == saved
+
+    edit_services("79.00", "€79.00")
+    expect run_command(euros).exit_code == 0
+    expect run_command(dollars)
+      == refused("b.csv: line 2: prices must be in one currency, and an earlier one is in €")
+    expect output_of("statement 'Cedar Yoga'").ends_with("Total due: 20.00")
+  })
+}
+
 // Runs an import of these lines, after Hostwell's January export.
 fn import_prices(lines: Str) -> CommandResult {
   _ = on("2027-01-06", "import hostwell hostwell-january.csv --dates dmy")
