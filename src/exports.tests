@@ -114,6 +114,26 @@ test "an export's prices are in the currency of services.csv, and of each other"
   }
 }
 
+table Sign | written: Str {
+  no_sign  | ""
+  dollar   | "$"
+  euro     | "€"
+  pound    | "£"
+}
+
+// An export is read with no memory of the others, so only services.csv can keep them all alike.
+test "an export is taken just if each price has her own sign or none" (
+  own: Sign,
+  signs: List<Sign>,
+) {
+  lines = signs.map(sign => "a={sign.written}5").join("\n")
+  if signs.all(sign => sign == :no_sign or sign == own) {
+    expect prices_in(lines, own.written).all(price => price == 5)
+  } else {
+    expect prices_in(lines, own.written) fails Problem { .. }
+  }
+}
+
 test "two lines for a service have to agree on its price" {
   expect prices_in("a=$12.5\na=12.50") == [12.50]
   expect prices_in(each("a=\na=10", "a=10\na=", "a=\na=")) == [10.00]
