@@ -24,6 +24,7 @@
 12. Printing a statement changes nothing that the program remembers.
 13. One grace period after a whole term, or after a renewal that I made free, never changes what's
     billed in all.
+14. Prices with different currency signs are never added up, while my own sign stays the same.
 
 ## Other rules
 - Reminders are due 30, 14, 7 and 2 days before expiry and on the day after it, and a week of silence
@@ -60,8 +61,6 @@
   before the day on which the service's first reminder is due.
 - Amounts are all in one currency, so a services.csv with two currency signs is refused. They have a
   point and no commas, and one with three places, such as 1.250, is refused.
-- An export whose prices have two currency signs is refused at the second, even if services.csv shows
-  none, since shares of different services are added up.
 - Odd cents go to the clients who came first in clients.csv when the renewal first had a cost.
 - A first term counts once at least half of it was added, and further terms only if they're whole,
   to within a week. A month is taken at its average length, so half a year is 183 days.

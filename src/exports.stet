@@ -67,7 +67,7 @@ pub fn read(
   date_column = find_date_column(export, layout.date_column)
   price_column = layout.price_column.map(heading => named_column(export, heading))
 
-  var found = Map<Text, Evidence>(), unknown = List<Text>(), currency = copy inventory.currency
+  var found = Map<Text, Evidence>(), unknown = List<Text>()
   for row in export.rows {
     name = row.cell(name_column)
     key = unicode.name_key(name)
@@ -81,7 +81,7 @@ pub fn read(
       fail row.problem("\"{written}\" {e.message}")
     }
 
-    price = price_in(row, price_column, inventory.services[service], edit currency)
+    price = price_in(row, price_column, inventory.services[service], inventory.currency)
     evidence = Evidence { service, expires, price }
     if found.get(key) is some(earlier) and earlier != evidence {
       fail row.problem("{name} is listed twice, and the lines disagree")
@@ -99,13 +99,19 @@ pub fn read(
 }
 
 // What a client pays is never charged back, so that price isn't even read.
-fn price_in(row: Row, price_column: Text?, service: Service, edit currency: Text?) -> Money? {
+fn price_in(row: Row, price_column: Text?, service: Service, currency: Text?) -> Money? {
   column = try price_column
   if service.payer != :me { return none }
   if row.cell(column).is_empty() { return service.price }
 
   price = read_price(row, column)
-  check_currency(edit currency, row, row.cell(column))
+  sign = money.sign_of(row.cell(column)) else return price
+
+  // Nothing is remembered of an export's sign, so only her own can keep two exports alike.
+  own = currency else fail row.problem(
+    "this price is in {sign}, so put your own currency sign on a price in services.csv"
+  )
+  check_currency(own, row, sign)
   price
 }
 

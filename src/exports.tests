@@ -98,7 +98,7 @@ fn prices_in(lines: Str, sign: Str = "") -> List<Money?> {
 }
 
 test "only the prices of her own services are read, and a blank is the listed price" {
-  expect prices_in("a=$12.5\nb= \nc=ask us\nc=€1\nz=ask us") == [12.50, 20.00, none]
+  expect prices_in("a=$12.5\nb= \nc=ask us\nc=€1\nz=ask us", "$") == [12.50, 20.00, none]
   expect prices_in("a=0") == [0.00]
   expect prices_in("b=1\na={each("ask us", "12,50", "1.250", "-1", "$", "12 €")}") fails Problem {
     message: "x.csv: line 3: price must be like 12.50",
@@ -108,8 +108,7 @@ test "only the prices of her own services are read, and a blank is the listed pr
 test "an export's prices are in the currency of services.csv, and of each other" {
   expect prices_in("a=1\nb=€2", "€") == [1.00, 2.00]
 
-  (lines, sign) = each(("a=1\nb=$2", "€"), ("a=€1\nb=$2", ""), ("a=€1\na=$1", ""))
-  expect prices_in(lines, sign) fails Problem {
+  expect prices_in(each("a=1\nb=$2", "a=€1\nb=$2", "a=€1\na=$1"), "€") fails Problem {
     message: "x.csv: line 3: prices must be in one currency, and an earlier one is in €",
   }
 }
@@ -135,7 +134,7 @@ test "an export is taken just if each price has her own sign or none" (
 }
 
 test "two lines for a service have to agree on its price" {
-  expect prices_in("a=$12.5\na=12.50") == [12.50]
+  expect prices_in("a=$12.5\na=12.50", "$") == [12.50]
   expect prices_in(each("a=\na=10", "a=10\na=", "a=\na=")) == [10.00]
   expect prices_in(each("a=11\na=12", "a=\na=11", "a=11\na=")) fails Problem {
     message: "x.csv: line 3: a is listed twice, and the lines disagree",

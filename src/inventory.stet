@@ -84,18 +84,19 @@ fn positions(list: Sheet, column: Str) -> Map<Text, Size> {
 // Shares of different services are added up, and nothing converts them.
 fn one_currency(services: Sheet) -> Text? {
   var currency: Text? = none
-  for row in services.rows { check_currency(edit currency, row, row.cell("price")) }
+  for row in services.rows {
+    sign = money.sign_of(row.cell("price")) else continue
+    check_currency(currency else sign, row, sign)
+    currency = sign
+  }
+
   currency
 }
 
-// `currency` is the sign of the earlier prices. If none had a sign, this price may set it.
-pub fn check_currency(edit currency: Text?, row: Row, price: Str) {
-  sign = money.sign_of(price) else return
-  if currency is some(earlier) and earlier != sign {
+pub fn check_currency(earlier: Str, row: Row, sign: Str) {
+  if sign != earlier {
     fail row.problem("prices must be in one currency, and an earlier one is in {earlier}")
   }
-
-  currency = sign
 }
 
 fn read_client(row: Row) -> Client {

@@ -781,7 +781,10 @@ fn import_prices(lines: Str) -> CommandResult {
 
 test "an export's price is for one term, and for that renewal alone" with scenarios {
   in_example(() => {
-    lines = "VPS 2;20/01/2028;\nControl panel;15/04/2027;$12.50\nBackups;15/04/2027;ask us"
+    lines = "VPS 2;20/01/2028;\nControl panel;15/04/2027;$12.50\nBackups;15/04/2027;{each("ask us", "€3.00")}"
+    expect import_prices(lines).stderr.contains("services.csv")
+
+    edit_services("16.50", "$16.50")
     expect import_prices(lines).stdout == """
       studio-hosting: renewed from 2027-01-20 to 2028-01-20, for 250.00
         Acme Bakery: 83.34
