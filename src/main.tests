@@ -211,6 +211,36 @@ test "an export is believed up to 4,000 days ahead, and record beyond that" with
   })
 }
 
+test "a placeholder date in the past doesn't start the tracking, and so isn't billed"
+    with scenarios {
+  in_example(() => {
+    write_file("export.csv", "Domain,Expires\ncedaryoga.example,1970-01-01\n")
+    skipped = on("2027-01-07", "import namely export.csv")
+    _ = on("2027-01-07", "import namely namely-january.csv")
+    expect output_of("owed") == "Nothing is left to charge back."
+    expect skipped.starts_with("cedar-domain: skipped 1970-01-01, which is over 4000 days away\n")
+  })
+}
+
+test "an export is believed up to 4,000 days back, and record beyond that" with scenarios {
+  in_example(() => {
+    write_file("export.csv", "Product,Expires\nVPS 2,2016-01-25\nControl panel,2016-01-24\n")
+    expect on("2027-01-07", "import Hostwell export.csv") == """
+      studio-hosting: now tracked, expires 2016-01-25
+      panel-license: skipped 2016-01-24, which is over 4000 days away
+      """
+    _ = on("2027-01-07", "record panel-license 2015-11-24")
+    expect on("2027-01-07", "record panel-license 2015-12-24").contains(", for 10.00\n")
+
+    // Only a date that would renew is skipped.
+    write_file("export.csv", "Product,Expires\nVPS 2,1970-01-01\nControl panel,2016-01-24\n")
+    expect on("2027-01-07", "import Hostwell export.csv") == """
+      studio-hosting: ignored 1970-01-01, which is before the known expiry 2016-01-25
+      panel-license: skipped 2016-01-24, which is over 4000 days away
+      """
+  })
+}
+
 test "a client's lifetime license is recorded without --paid" with scenarios {
   in_example(() => {
     _ = on("2027-01-07", "record shop-plugin 2027-01-18")
