@@ -85,12 +85,13 @@ fn enter_one(
     other == key or ledger.tracks.get(other) == (old ledger).tracks.get(other)
   }
 
-  // No export can put off a service's reminders for over 4,000 days.
+  // No export can put off a service's reminders for over 4,000 days, or start a bill that far back.
   spec is_far = time.days_between(today, evidence.expires) > 4000
-  spec is_doubted = is_far and not evidence.is_typed
+  spec is_long_past = time.days_between(evidence.expires, today) > 4000
+  spec is_doubted = (is_far or is_long_past) and not evidence.is_typed
   claim if is_doubted { ledger.tracks.get(key) == (old ledger).tracks.get(key) }
 
-  // Nobody is billed for such a date, unless she says what she paid.
+  // Nobody is billed for a date that far ahead, unless she says what she paid.
   claim if is_far
       and evidence.paid is none
       and ledger.tracks.get(key)?.renewals.last() is some(latest) {
