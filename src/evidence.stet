@@ -18,8 +18,9 @@ pub data Evidence {
   is_typed: Bool = false,  // she gave the date herself, so it isn't a provider's placeholder
 }
 
-// Beyond this, a date may well be a placeholder, such as 9999-12-31 for "never".
-const max_days_ahead = 4000
+// Beyond this, a date may well be a placeholder, such as 9999-12-31 for "never" or 1970-01-01 for
+// "not known yet".
+const max_days_away = 4000
 
 spec fn follows_evidence(
   now: Ledger,
@@ -138,11 +139,11 @@ fn enter_one(
 
   expires = evidence.expires
   known = ledger.track(service)?.expires
-  if time.days_between(today, expires) > max_days_ahead
-      and (known is not some(date) or expires > date) {
-    too_far = "over {max_days_ahead} days away"
+  days_ahead = time.days_between(today, expires)
+  if days_ahead.abs() > max_days_away and (known is not some(date) or expires > date) {
+    too_far = "over {max_days_away} days away"
     if not evidence.is_typed { return "skipped {expires}, which is {too_far}" }
-    if known is not none and service.payer == :me and evidence.paid is none {
+    if days_ahead > 0 and known is not none and service.payer == :me and evidence.paid is none {
       fail Problem {
         message: "{expires} is {too_far}, so use --paid to say what you paid for {service.name}",
       }

@@ -133,6 +133,8 @@ fn History.new_expiry(edit self, service: Service) -> (Date, Int) {
     return (later(@model.today, @pick([4000, 4001, 4001, 9000])), 0)
   }
 
+  if @one_in(16) { return (later(@model.today, -@pick([4000, 4001, 9000])), 0) }
+
   known = @model.expires(service.name) else return (later(@model.today, @rng.below(45) - 5), 0)
   match @rng.below(8) {
     0 => (later(known, -1 - @rng.below(400)), 0)

@@ -85,7 +85,7 @@ test "any history agrees with the model" (steps: List<Step>) {
           [Evidence { service, expires: date(expires) }],
           date(today),
         )
-        is_renewed = years > 0 and expires - today <= 4000
+        is_renewed = years > 0 and (expires - today).abs() <= 4000
         if is_renewed { model[service] = Modeled { expires } }
         if is_renewed and service == 0 {
           bob_owes += 10001 * years / 2

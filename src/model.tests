@@ -125,10 +125,10 @@ fn balance(renewals: [Renewal]) -> Balance {
   Balance { ahead: min(ahead, was.ahead + was.grace) }
 }
 
-// True if this date would start tracking or renew, and is over 4,000 days after today.
+// True if this date would start tracking or renew, and is over 4,000 days from today.
 pub fn Model.is_far_news(self, service: Service, expires: Date) -> Bool {
   if @expires(service.name) is some(known) and expires <= known { return false }
-  expires.day_number() - @today.day_number() > 4000
+  not -4000 <= expires.day_number() - @today.day_number() <= 4000
 }
 
 // `whole` is how many whole terms the caller added to make `expires`. Each command of the model
@@ -140,7 +140,8 @@ pub fn Model.record(edit self, service: Service, expires: Date, whole: Int, paid
   }
 
   if expires <= from { return paid is none }
-  if @is_far_news(service, expires) and service.payer == "me" and paid is none { return false }
+  is_far_ahead = @is_far_news(service, expires) and expires > @today
+  if is_far_ahead and service.payer == "me" and paid is none { return false }
 
   before = balance(@known[service.name].renewals)
   terms = if whole > 0 and before.grace == 0 {
