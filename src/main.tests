@@ -171,6 +171,51 @@ test "a domain and its hosting may be listed under one name" with scenarios {
   })
 }
 
+test "strasse.example doesn't renew straße.example" with scenarios {
+  in_example(() => {
+    edit_services("cedaryoga.example", "straße.example")
+    _ = on("2027-01-07", "record cedar-domain 2027-01-12")
+    write_file("e.csv", "Domain,Expires\nstrasse.example,2028-01-12\n")
+    told = on("2027-01-07", "import namely e.csv")
+    expect subjects_on("2027-01-07") == "Urgent"
+    expect told.ends_with("strasse.example: skipped, as services.csv doesn't list it")
+  })
+}
+
+test "a provider and its export may have both straße.example and strasse.example" with scenarios {
+  in_example(() => {
+    edit_services("birchdental.example", "strasse.example")
+    edit_services("cedaryoga.example", "straße.example")
+    for name in ["birch", "cedar"] { _ = on("2027-01-07", "record {name}-domain 2027-01-12") }
+    write_file(
+      "e.csv",
+      "Domain,Expires\nSTRASSE.example,2028-01-12\nacmebakery.example,1970-01-01\n",
+    )
+    expect on("2027-01-07", "import namely e.csv") == """
+      birch-domain: renewed from 2027-01-12 to 2028-01-12, with nothing to charge back
+      acme-domain: skipped 1970-01-01, which is over 4000 days away
+      cedar-domain: not in this export
+      """
+
+    write_file("e.csv", "Domain,Expires\nstrasse.example,2028-01-12\nSTRAẞE.example,2029-01-12\n")
+    expect on("2027-01-07", "import namely e.csv") == """
+      birch-domain: unchanged, expires 2028-01-12
+      cedar-domain: renewed from 2027-01-12 to 2029-01-12, for 33.00
+        Cedar Yoga: 33.00
+      acme-domain: not in this export
+      """
+  })
+}
+
+test "a service's own name still matches loosely, and keeps its history" with scenarios {
+  in_example(() => {
+    edit_services("panel-license", "Straße")
+    _ = on("2027-01-07", "record STRASSE 2027-01-12")
+    edit_services("Straße", "strasse")
+    expect output_of("history straße") == "strasse expires 2027-01-12."
+  })
+}
+
 test "a placeholder date in an export is skipped, and the other lines are entered" with scenarios {
   in_example(() => {
     _ = on("2027-01-07", "import hostwell hostwell-january.csv --dates dmy")
