@@ -28,6 +28,47 @@ test "a host's date for a domain's name isn't the domain's date" {
   }
 }
 
+// Spellings that a looser match would confuse. Those with the same number are equal in lower case.
+const spellings: List<(Text, Int)> = [
+  ("straße", 1),
+  ("STRAẞE", 1),
+  ("strasse", 2),
+  ("STRASSE", 2),
+  ("ſtrasse", 3),
+  ("οδός", 4),
+  ("ΟΔΌΣ", 4),
+  ("οδόσ", 5),
+  ("ﬁsh", 6),
+  ("fish", 7),
+  ("FISH", 7),
+  ("fısh", 8),
+  ("café", 9),
+  ("CAFÉ", 9),
+  ("cafe\u{301}", 10),
+  ("cafe", 11),
+]
+
+fn listing(names: [Text]) -> Inventory {
+  var services = "service,kind,provider,listed_as,paid_by,price,months\n"
+  for at, name in names { services.add("s{at},domain,P,{name},me,1,12\n") }
+  inventory_files.parse("client,email", services, "site,client,needs")
+}
+
+test "a line is only evidence for a service whose name it has, in lower case" {
+  (listed, its_number) = spellings[each(0..spellings.size)]
+  (exported, number) = spellings[each(0..spellings.size)]
+  rows = sheet.parse("x.csv", "domain,expires\n{exported},2028-01-01")
+  found = read(listing([listed]), "P", none, rows, Layout {}).evidence
+  if number == its_number {
+    expect found.size == 1
+    expect listing([listed, exported]) fails Problem { .. }
+  } else {
+    expect found.is_empty()
+    both = read(listing([listed, exported]), "P", none, rows, Layout {}).evidence
+    expect both.map(evidence => evidence.service) == [1]
+  }
+}
+
 test "lines and services that don't match are reported" {
   export = read_csv("Namely", "domain\texpires\na.example\t2028-01-01\nz\u{1b}.example\tnever\n")
   expect dates_in(export) == ["a-domain 2028-01-01"]
