@@ -25,6 +25,7 @@
 13. One grace period after a whole term, or after a renewal that I made free, never changes what's
     billed in all.
 14. Prices with different currency signs are never added up, while my own sign stays the same.
+15. A line of an export only ever renews the service that it names.
 
 ## Other rules
 - Reminders are due 30, 14, 7 and 2 days before expiry and on the day after it, and a week of silence
@@ -38,8 +39,9 @@
 - Half a term is billed at the full price, and the rest of that term is then free. So free extensions
   that add up to half a term are billed too, unless `--paid` or `cost` makes them 0. If whole terms
   come before that rest, it's still free after them.
-- Names are matched without regard to case. A service's history goes by its name, so renaming one
-  starts it afresh. What's owed under the old name stays on the list.
+- The names of services, clients, sites and providers are matched without regard to case, and there
+  ß is ss. A service's history goes by its name, so renaming one starts it afresh. What's owed under
+  the old name stays on the list.
 - In the three CSV files, a column with an unknown heading is refused, and so is text under no
   heading, since either could hide a dependency.
 - A line of an export only counts for a service of the provider that was named, and of the kind if

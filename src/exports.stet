@@ -4,7 +4,7 @@ import printf
 import unicode
 import ./dates
 import ./evidence { Evidence }
-import ./inventory { Inventory, Kind, Service, check_currency, read_price }
+import ./inventory { Inventory, Kind, Service, check_currency, listing_key, read_price }
 import ./money { Money }
 import ./problem { Problem }
 import ./sheet { Row, Sheet }
@@ -70,7 +70,7 @@ pub fn read(
   var found = Map<Text, Evidence>(), unknown = List<Text>()
   for row in export.rows {
     name = row.cell(name_column)
-    key = unicode.name_key(name)
+    key = listing_key(name)
     service = services.get(key) else {
       if not name.is_empty() { unknown.push(name) }
       continue
@@ -135,7 +135,7 @@ fn services_of(inventory: Inventory, provider: Str, kind: Kind?) -> Map<Text, Si
     invariant every _, known in services { is_covered(inventory, known, provider, kind) }
 
     if service.is_from(provider) and (kind is none or kind == service.kind) {
-      services[unicode.name_key(service.listed_as)] = at
+      services[listing_key(service.listed_as)] = at
     }
   }
 

@@ -28,6 +28,10 @@ pub fn Service.is_from(self, provider: Str) -> Bool {
   unicode.name_key(@provider) == unicode.name_key(provider)
 }
 
+// What a provider calls a service is matched more strictly than the names that she types, since
+// straße.example and strasse.example are two domains.
+pub fn listing_key(listed_as: Str) -> Text { unicode.lower(listed_as) }
+
 pub type Inventory {
   pub readonly clients: List<Client>,
   pub readonly services: List<Service>,
@@ -121,7 +125,7 @@ fn read_services(list: Sheet, names: Names) -> List<Service> {
     // Otherwise one line of an export would be evidence for two services. Domains are never
     // imported along with other kinds, so a domain may share its name with one of those.
     provider = unicode.name_key(service.provider)
-    if not listings.add((provider, unicode.name_key(service.listed_as), service.kind == :domain)) {
+    if not listings.add((provider, listing_key(service.listed_as), service.kind == :domain)) {
       fail row.problem("{service.provider} already has a service listed as {service.listed_as}")
     }
 
