@@ -510,6 +510,38 @@ test "a missed promise counts as no answer" with scenarios {
   })
 }
 
+fn with_notice_drafted(scene: fn()) {
+  in_example(() => {
+    _ = on("2027-01-06", "record birch-domain 2027-02-05")
+    expect subjects_on("2027-01-06") == "Notice"
+    scene()
+  })
+}
+
+test "an answer covers a reminder that was drafted, whenever sent is run" with scenarios {
+  with_notice_drafted(() => {
+    is_sent_first = each(false, true)
+    if is_sent_first { _ = on("2027-01-08", "sent") }
+    expect on("2027-01-07", "answered birch-domain --promised 2027-01-30")
+      == "birch-domain: answer noted. Reminders go on until there's a later expiry date."
+    if not is_sent_first {
+      expect on("2027-01-08", "sent") == "birch-domain: sent to Birch Dental"
+    }
+
+    expect subjects_on("2027-01-15") == ""
+  })
+}
+
+test "an answer doesn't cover a reminder that was drafted after its date" with scenarios {
+  with_notice_drafted(() => {
+    _ = on("2027-01-07", "sent")
+    expect subjects_on("2027-01-14") == "Reminder"
+    _ = on("2027-01-14", "sent")
+    _ = on("2027-01-10", "answered birch-domain")
+    expect subjects_on("2027-01-21") == "Urgent"
+  })
+}
+
 test "a new payer starts afresh" with scenarios {
   with_notice_sent(() => {
     edit_services("acmebakery.example,Acme Bakery", "acmebakery.example,me")
