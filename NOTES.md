@@ -59,8 +59,10 @@
   after today doesn't count. Those that an earlier version dated by their draft keep that date.
 - When a service's payer changes, its reminders start afresh. If it's changed back before anything
   is drafted or answered for the new payer, they go on where they were.
-- An answer covers the reminders sent before it, and replaces any earlier promise. It's refused
-  before the day on which the service's first reminder is due.
+- An answer replaces any earlier promise, whatever its date. It's refused before the day on which the
+  service's first reminder is due.
+- A new `draft` is a new reminder, which no answer so far covers. An answer that an earlier version
+  saved only covers a waiting draft if it's dated after that draft's day.
 - Amounts are all in one currency, so a services.csv with two currency signs is refused. They have a
   point and no commas, and one with three places, such as 1.250, is refused.
 - Odd cents go to the clients who came first in clients.csv when the renewal first had a cost.

@@ -7,7 +7,11 @@ import ./inventory { Months }
 
 // `promised` is the date by which the payer said that it would be renewed.
 pub data Answer { on: Date, promised: Date? = none }
-pub data Reminder { level: Level, on: Date, is_answered: Bool = false }
+pub data Reminder { level: Level, drafted_on: Date, on: Date, is_answered: Bool = false }
+
+pub fn Reminder.new(level: Level, today: Date) -> Reminder {
+  Reminder { level, drafted_on: today, on: today }
+}
 
 pub data Chase {
   payer: Text,                // the key of the payer's name
@@ -16,7 +20,37 @@ pub data Chase {
   answer: Answer? = none,     // the latest, which may be to an earlier reminder
 }
 
-pub Chase is Json
+pub Chase is Json {
+  version = 2
+
+  // The order of a draft and an answer wasn't saved, so only a later date shows it.
+  fn upgrade(take old: ChaseV1) -> Chase {
+    drafted = old.drafted.map(draft => {
+      Reminder {
+        ..draft.upgraded(),
+        is_answered: old.answer is some(answer) and answer.on > draft.on,
+      }
+    })
+
+    Chase { payer: old.payer, drafted, sent: old.sent?.upgraded(), answer: old.answer }
+  }
+}
+
+// As they were saved when a sent reminder didn't keep the date of its draft.
+data ReminderV1 { level: Level, on: Date, is_answered: Bool = false }
+
+data ChaseV1 {
+  payer: Text,
+  drafted: ReminderV1? = none,
+  sent: ReminderV1? = none,
+  answer: Answer? = none,
+}
+
+pub ChaseV1 is Json
+
+fn ReminderV1.upgraded(self) -> Reminder {
+  Reminder { level: @level, drafted_on: @on, on: @on, is_answered: @is_answered }
+}
 
 pub fn Answer.is_broken(self, today: Date) -> Bool { @promised is some(date) and date < today }
 
@@ -71,9 +105,11 @@ pub fn silence_takes_a_week(
   level is none or level == escalation.level_due(days_left, term, none)
 }
 
+// The payer may answer a mail before she says that it was sent, but not before it was drafted.
 pub fn Chase.note_answer(edit self, answer: Answer) {
   @answer = answer
-  if edit @sent is some(sent) { sent.is_answered = true }
+  if edit @drafted is some(draft) and answer.on >= draft.drafted_on { draft.is_answered = true }
+  if edit @sent is some(sent) and answer.on >= sent.drafted_on { sent.is_answered = true }
 }
 
 // A few words on where things stand, for the freelancer.

@@ -38,9 +38,12 @@ pub fn keep_drafts(edit ledger: Ledger, inventory: Inventory, planned: [Draft], 
 
   claim every key: Text {
     if drafted(ledger, key) is some(reminder) {
-      reminder.on == today and not reminder.is_answered and any draft in planned {
-        any item in draft.items { key_of(item.service) == key and item.level == reminder.level }
-      }
+      reminder.on == today
+        and reminder.drafted_on == today
+        and not reminder.is_answered
+        and any draft in planned {
+          any item in draft.items { key_of(item.service) == key and item.level == reminder.level }
+        }
     }
   }
 
@@ -57,7 +60,7 @@ pub fn keep_drafts(edit ledger: Ledger, inventory: Inventory, planned: [Draft], 
   forget_drafts(edit ledger)
   for draft in planned {
     for item in draft.items {
-      keep_reminder(edit ledger, inventory, item.service, Reminder { level: item.level, on: today })
+      keep_reminder(edit ledger, inventory, item.service, Reminder(item.level, today))
     }
   }
 }

@@ -542,6 +542,47 @@ test "an answer doesn't cover a reminder that was drafted after its date" with s
   })
 }
 
+// Saves birch-domain's Notice as an earlier version did, in the field `stage`.
+fn write_old_notice(stage: Str, day: Str, answered_on: Text? = none) {
+  ledger = `
+    {"tracks": {"birch-domain": {"name": "birch-domain", "expires": "2027-02-05", "renewals": [],
+      "chase": {"payer": "birch dental", "answer": null,
+        "STAGE": {"level": "notice", "on": "DAY", "is_answered": false}}}}}
+    `
+  answer = answered_on.map(date => `{"on": "DAY"}`.replace("DAY", date)) else "null"
+  write_file(
+    "ledger.json",
+    ledger.replace("STAGE", stage).replace("DAY", day).replace("null", answer),
+  )
+}
+
+test "a reminder that an earlier version saved as sent goes by its saved date" with scenarios {
+  in_example(() => {
+    write_old_notice("sent", "2027-01-08")
+    (day, due) = each(("2027-01-07", "Reminder"), ("2027-01-08", ""))
+    _ = on(day, "answered birch-domain")
+    expect subjects_on("2027-01-15") == due
+  })
+}
+
+test "a draft that an earlier version saved can be answered before sent" with scenarios {
+  in_example(() => {
+    write_old_notice("drafted", "2027-01-06")
+    _ = on("2027-01-07", "answered birch-domain --promised 2027-01-30")
+    expect on("2027-01-08", "sent") == "birch-domain: sent to Birch Dental"
+    expect subjects_on("2027-01-15") == ""
+  })
+}
+
+test "an answer that an earlier version saved covers a draft from an earlier day" with scenarios {
+  in_example(() => {
+    (day, due) = each(("2027-01-06", "Reminder"), ("2027-01-07", ""))
+    write_old_notice("drafted", "2027-01-06", day)
+    _ = on("2027-01-08", "sent")
+    expect subjects_on("2027-01-15") == due
+  })
+}
+
 test "a new payer starts afresh" with scenarios {
   with_notice_sent(() => {
     edit_services("acmebakery.example,Acme Bakery", "acmebakery.example,me")

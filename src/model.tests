@@ -41,6 +41,8 @@ data Talk {
   drafted: Said? = none,
   sent: Said? = none,
   is_answered: Bool = false,
+  sent_draft_on: Date? = none,
+  answers_since_draft: List<Date> = [],
   promised: Date? = none,
 }
 
@@ -446,7 +448,7 @@ pub fn Model.draft(edit self) -> List<Text> {
 
   for service in due {
     drafted = Said { level: @level_due(service), on: @today }
-    @known[service.name].talk = Talk { ..@talk(service), drafted }
+    @known[service.name].talk = Talk { ..@talk(service), drafted, answers_since_draft: [] }
   }
 
   undated = @services.map(service => service.name).filter(name => not @known.has(name))
@@ -518,7 +520,9 @@ pub fn Model.mark_sent(edit self, payers: [Text]) -> List<Text> {
       ..talk,
       drafted: none,
       sent: talk.drafted.map(draft => Said { level: draft.level, on: @today }),
-      is_answered: false,
+      sent_draft_on: talk.drafted?.on,
+      is_answered: talk.drafted is some(draft)
+        and talk.answers_since_draft.any(day => day >= draft.on),
     }
   }
 
@@ -528,6 +532,13 @@ pub fn Model.mark_sent(edit self, payers: [Text]) -> List<Text> {
 pub fn Model.answer(edit self, service: Service, promised: Date?) -> Bool {
   if not @known.has(service.name) { return false }
   if @days_left(service) > 30 or @days_left(service) > 7 * service.months { return false }
-  @known[service.name].talk = Talk { ..@talk(service), is_answered: true, promised }
+  talk = @talk(service)
+  @known[service.name].talk = Talk {
+    ..talk,
+    is_answered: talk.is_answered or (talk.sent_draft_on is some(day) and day <= @today),
+    answers_since_draft: talk.answers_since_draft + [@today],
+    promised,
+  }
+
   true
 }
