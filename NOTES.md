@@ -1,9 +1,7 @@
 # Notes
 
 ## Open questions
-- **Should a statement's "Needed by" name other clients' sites?** The ticket says "the sites that
-  depend on the service", which for a shared one includes theirs. Rule 3 forbids that, so it names
-  only the client's own.
+None.
 
 ## Rules that must always hold
 1. Only a later expiry date for that very service closes its renewal. A promise, an old export or a
@@ -26,6 +24,7 @@
     billed in all.
 14. Prices with different currency signs are never added up, while my own sign stays the same.
 15. A line of an export only ever renews the service that it names.
+16. A statement's "Needed by" names only the client's own sites.
 
 ## Other rules
 - Reminders are due 30, 14, 7 and 2 days before expiry and on the day after it, and a week of silence
