@@ -105,8 +105,16 @@ pub fn silence_takes_a_week(
   level is none or level == escalation.level_due(days_left, term, none)
 }
 
+spec fn is_covered(now: Reminder?, before: Reminder?, answer: Answer) -> Bool {
+  was = before else return now is none
+  now == if answer.on < was.drafted_on { was } else { Reminder { ..was, is_answered: true } }
+}
+
 // The payer may answer a mail before she says that it was sent, but not before it was drafted.
 pub fn Chase.note_answer(edit self, answer: Answer) {
+  claim @answer == answer
+  claim is_covered(@drafted, old @drafted, answer) and is_covered(@sent, old @sent, answer)
+
   @answer = answer
   if edit @drafted is some(draft) and answer.on >= draft.drafted_on { draft.is_answered = true }
   if edit @sent is some(sent) and answer.on >= sent.drafted_on { sent.is_answered = true }

@@ -159,19 +159,20 @@ fn enter_one(
     return "now tracked, expires {expires}"
   }
 
+  if expires <= track.expires {
+    if evidence.paid is not none {
+      fail Problem { message: "--paid needs a renewal, but {expires} isn't after {track.expires}" }
+    }
+
+    if expires == track.expires { return "unchanged, expires {expires}" }
+    return "ignored {expires}, which is before the known expiry {track.expires}"
+  }
+
   cost = evidence.paid else usual_cost(service, track, evidence)
   bill: Bill? = if cost > 0 { Bill.new(cost, clients) } else { none }
-  is_waived = evidence.paid == 0
-  if track.observe(expires, today, bill, plan_of(service), is_waived) is some(renewal) {
-    return renewal.describe()
-  }
-
-  if evidence.paid is not none {
-    fail Problem { message: "--paid needs a renewal, but {expires} isn't after {track.expires}" }
-  }
-
-  if expires == track.expires { return "unchanged, expires {expires}" }
-  "ignored {expires}, which is before the known expiry {track.expires}"
+  renewal = track.observe(expires, today, bill, plan_of(service), evidence.paid == 0)
+    else panic("a later date is a renewal")
+  renewal.describe()
 }
 
 // Takes back the latest date. Without this, one that was wrongly far ahead would silence the

@@ -48,6 +48,17 @@ spec fn is_covered(inventory: Inventory, at: Size, provider: Str, kind: Kind?) -
   }
 }
 
+// One of the row's cells is the service's listed name, in lower case, and another is the date.
+spec fn says(row: Row, inventory: Inventory, evidence: Evidence, layout: Layout) -> Bool {
+  service = inventory.services.get(evidence.service) else return false
+  (any column: Text {
+    unicode.lower(row.cell(column)) == unicode.lower(service.listed_as)
+  })
+    and any column: Text {
+      dates.read(row.cell(column), layout.dates) returns date and date == evidence.expires
+    }
+}
+
 // Only `provider`'s services are matched, and only those of `kind` if it's given. A host often
 // lists a plan under its domain's name, and that date mustn't pass for the domain's.
 pub fn read(
@@ -60,6 +71,13 @@ pub fn read(
   // A date is only evidence for a service that the export is about.
   claim if succeeds {
     every evidence in result.evidence { is_covered(inventory, evidence.service, provider, kind) }
+  }
+
+  // It comes from a line that names that very service.
+  claim if succeeds {
+    every evidence in result.evidence {
+      any row in export.rows { says(row, inventory, evidence, layout) }
+    }
   }
 
   services = services_of(inventory, provider, kind)
@@ -118,7 +136,10 @@ fn price_in(row: Row, price_column: Text?, service: Service, currency: Text?) ->
 // Returns the services that an export is about, by the key of what it calls them.
 fn services_of(inventory: Inventory, provider: Str, kind: Kind?) -> Map<Text, Size> {
   claim if succeeds {
-    every _, at in result { is_covered(inventory, at, provider, kind) }
+    every key, at in result {
+      is_covered(inventory, at, provider, kind)
+        and key == unicode.lower(inventory.services[at].listed_as)
+    }
   }
 
   theirs = inventory.services.filter(service => service.is_from(provider))
@@ -132,7 +153,10 @@ fn services_of(inventory: Inventory, provider: Str, kind: Kind?) -> Map<Text, Si
 
   var services = Map<Text, Size>()
   for at, service in inventory.services {
-    invariant every _, known in services { is_covered(inventory, known, provider, kind) }
+    invariant every key, known in services {
+      is_covered(inventory, known, provider, kind)
+        and key == unicode.lower(inventory.services[known].listed_as)
+    }
 
     if service.is_from(provider) and (kind is none or kind == service.kind) {
       services[listing_key(service.listed_as)] = at

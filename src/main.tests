@@ -775,6 +775,16 @@ test "a longer term is billed after a grace period" with scenarios {
   })
 }
 
+test "a date that renews nothing isn't costed, even if its grace is now several terms"
+    with scenarios {
+  in_example(() => {
+    _ = owed_for("cedar-domain", ["2027-01-01", "2027-06-01"])
+    edit_services("16.50,12", "90000000000000000,1")
+    expect on("2027-01-07", "record cedar-domain 2027-06-01")
+      == "cedar-domain: unchanged, expires 2027-06-01"
+  })
+}
+
 // Saves panel-license's renewals as an earlier version did. Those to `billed` dates cost 10.00.
 fn write_old_renewals(dates: Str, billed: Str = "") {
   days = dates.words().list()
