@@ -30,6 +30,14 @@ test "impact follows a chain of services" with scenarios {
         cedaryoga.example (Cedar Yoga)
       Services that depend on it: studio-hosting, shop-plugin
       """
+    expect output_of("impact studio-hosting") == """
+      A lapse of studio-hosting would take down 4 sites.
+        acmebakery.example (Acme Bakery)
+        shop.acmebakery.example (Acme Bakery)
+        birchdental.example (Birch Dental)
+        cedaryoga.example (Cedar Yoga)
+      Services that depend on it: shop-plugin
+      """
     expect output_of("impact shop-plugin") == """
       A lapse of shop-plugin would take down 1 site.
         shop.acmebakery.example (Acme Bakery)
@@ -583,6 +591,84 @@ test "an answer that an earlier version saved covers a draft from an earlier day
   })
 }
 
+test "a week on, each payer's reminders have gone their own way" with scenarios {
+  in_example(() => {
+    for entry in ["acme-domain 2027-01-30", "birch-domain 2027-01-12", "shop-plugin 2027-01-18"] {
+      _ = on("2027-01-06", "record {entry}")
+    }
+
+    _ = on("2027-01-06", "import hostwell hostwell-january.csv --dates dmy")
+    _ = on("2027-01-06", "draft")
+    _ = on("2027-01-06", "sent")
+    _ = on("2027-01-07", "answered birch-domain --promised 2027-01-09")
+    expect on("2027-01-13", "status") == """
+      SERVICE         KIND     PAID BY       EXPIRES     DAYS  SITES  LAST REMINDER
+      cedar-domain    domain   me            unknown               1
+      birch-domain    domain   Birch Dental  2027-01-12    -1      1  urgent on 2027-01-06, answered, promise of 2027-01-09 missed
+      shop-plugin     license  Acme Bakery   2027-01-18     5      1  reminder on 2027-01-06, unanswered
+      studio-hosting  hosting  me            2027-01-20     7      4  reminder on 2027-01-06, unanswered
+      acme-domain     domain   Acme Bakery   2027-01-30    17      2  notice on 2027-01-06, unanswered
+      panel-license   license  me            2027-02-15    33      4
+      """
+    expect on("2027-01-13", "draft") == """
+      To: office@birchdental.example
+      Subject: Expired: 1 service to renew
+
+      Hello Birch Dental,
+
+      Something has expired, and may stop working at any moment. Please renew it today.
+
+      * Expired: birchdental.example (domain at Namely)
+        It expired on 2027-01-12, 1 day ago.
+        It costs 14.00 for 12 months.
+        A lapse takes down: birchdental.example
+        Renewal was promised by 2027-01-09, but I haven't seen a later expiry date yet.
+
+      I'll stop reminding you once the provider shows a later expiry date.
+
+      ------------------------------------------------------------------------
+
+      To: ann@acmebakery.example
+      Subject: Urgent: 2 services to renew
+
+      Hello Acme Bakery,
+
+      Please renew the following now, so that nothing goes offline.
+
+      * Urgent: shop-plugin (license at Cartworks)
+        It expires on 2027-01-18, in 5 days.
+        It costs 79.00 for 12 months.
+        A lapse takes down: shop.acmebakery.example
+        The reminder of 2027-01-06 hasn't been answered.
+
+      * Reminder: acmebakery.example (domain at Namely)
+        It expires on 2027-01-30, in 17 days.
+        It costs 14.00 for 12 months.
+        A lapse takes down: acmebakery.example, shop.acmebakery.example
+        The reminder of 2027-01-06 hasn't been answered.
+
+      I'll stop reminding you once the provider shows a later expiry date.
+
+      ------------------------------------------------------------------------
+
+      To: me
+      Subject: Urgent: 1 service to renew
+
+      You pay for these yourself.
+
+      * Urgent: VPS 2 (hosting at Hostwell)
+        It expires on 2027-01-20, in 7 days.
+        It costs 250.00 for 12 months.
+        A lapse takes down: acmebakery.example, shop.acmebakery.example, birchdental.example, cedaryoga.example
+        The reminder of 2027-01-06 hasn't been answered.
+
+      ------------------------------------------------------------------------
+
+      No expiry date is known yet for: cedar-domain
+      """
+  })
+}
+
 test "a new payer starts afresh" with scenarios {
   with_notice_sent(() => {
     edit_services("acmebakery.example,Acme Bakery", "acmebakery.example,me")
@@ -829,6 +915,53 @@ test "old renewals stop going by the files once there's a new one" with scenario
     _ = owed_for("panel-license", ["2027-03-01"])
     edit_services("10.00,1", "20.00,2")
     expect owed_for("panel-license", ["2027-04-05"]) == "Total to charge back: 30.00"
+  })
+}
+
+// An earlier version saved the first renewal, and the second has the plan of its day.
+const ledger_with_clients_part = `
+  {"tracks": {"cedar-domain": {"name": "cedar-domain", "expires": "2027-08-02", "renewals": [
+    {"from": "2027-01-01", "to": "2027-08-01", "seen_on": "2026-12-30", "is_waived": false},
+    {"from": "2027-08-01", "to": "2027-08-02", "seen_on": "2027-07-30",
+      "plan": {"months": 12, "is_mine": false}, "is_waived": false}]}}}
+  `
+
+test "a client's part of a term that an earlier version saved wasn't free, so the rest is"
+    with scenarios {
+  in_example(() => {
+    write_file("ledger.json", ledger_with_clients_part)
+    expect on("2027-08-10", "record cedar-domain 2028-02-01")
+      == "cedar-domain: renewed from 2027-08-02 to 2028-02-01, with nothing to charge back"
+  })
+}
+
+test "a part of a term that was listed at 0 wasn't made free, so the rest is" with scenarios {
+  in_example(() => {
+    edit_services("me,16.50,12", "me,0,12")
+    _ = owed_for("cedar-domain", ["2027-01-01", "2027-08-01"])
+    edit_services("me,0,12", "me,16.50,12")
+    expect owed_for("cedar-domain", ["2028-02-01"]) == "Nothing is left to charge back."
+  })
+}
+
+test "the rest of a term is still free after a whole term" with scenarios {
+  in_example(() => {
+    expect owed_after("2027-01-01 2027-08-01 2028-08-01") == "Total to charge back: 33.00"
+    expect on("2028-07-30", "record cedar-domain 2029-02-15")
+      == "cedar-domain: renewed from 2028-08-01 to 2029-02-15, with nothing to charge back"
+  })
+}
+
+test "a free extension isn't billed after a move to a shorter plan" with scenarios {
+  in_example(() => {
+    _ = owed_for("studio-hosting", ["2027-01-20", "2027-03-20 --paid 0"])
+    edit_services("250.00,12", "25.00,1")
+    expect on("2027-03-19", "record studio-hosting 2027-04-20") == """
+      studio-hosting: renewed from 2027-03-20 to 2027-04-20, for 25.00
+        Acme Bakery: 8.34
+        Birch Dental: 8.33
+        Cedar Yoga: 8.33
+      """
   })
 }
 
@@ -1177,6 +1310,17 @@ test "a renewal that was charged back can't be retracted, and so charged again" 
     expect run_command("retract studio-hosting") == refused(
       "the renewal to 2028-01-20 was charged back, so use `charged CLIENT studio-hosting --undo` first"
     )
+  })
+}
+
+test "a charge for one service doesn't stop another's renewal from being retracted" with scenarios {
+  with_hosting_renewed(() => {
+    _ = on("2027-02-16", "charged 'Cedar Yoga' studio-hosting")
+    expect run_command("--today 2027-02-17 retract studio-hosting") == refused(
+      "the renewal to 2028-01-20 was charged back, so use `charged CLIENT studio-hosting --undo` first"
+    )
+    expect on("2027-02-17", "retract panel-license")
+      == "panel-license: took back 2027-03-15 and anything owed for it, and expires 2027-02-15"
   })
 }
 
