@@ -2,7 +2,6 @@
 
 import json { Json }
 import time { Date }
-import ./inventory { Months }
 import ./money { Amount, Money }
 
 // What one run of `charged` settled of a share. A negative amount is a credit.
@@ -156,53 +155,4 @@ pub fn Bill.correct(edit self, cost: Money) {
 
 pub fn Bill.set_charges(edit self, share: Size, charges: Charges) {
   @shares[share] = Share { ..@shares[share], charges }
-}
-
-// The calendar repeats every 400 years, which gives the length of an average month.
-const months_in_cycle = 4800
-const days_in_cycle = 146_097
-
-// Months differ in length, so terms that are this many days short still count as whole.
-const slack_days = 7
-
-// How many terms were bought, if the expiry moved from one date to a later one. Under half a term
-// is none: that's a grace period or a change of time zone, and the real renewal is still to come
-// or was charged already.
-fn terms_bought(from: Date, to: Date, term: Months) -> Int {
-  spec added = time.days_between(from, to)
-
-  // No client pays for time that wasn't added.
-  claim result >= 0
-  claim if result >= 1 { 2 * added > 30 * term }
-  claim if result >= 2 { added + 7 >= 30 * term * result }
-
-  // The freelancer isn't left with the cost of half a first term, or of any whole one.
-  claim if 2 * added >= 31 * term { result >= 1 }
-  claim added < 31 * term * (result + 1)
-
-  half_months = 2 * time.days_between(from, to) * months_in_cycle / days_in_cycle
-  if half_months < term { 0 } else { max(whole_terms(from, to, term), 1) }
-}
-
-pub fn whole_terms(from: Date, to: Date, term: Months) -> Int {
-  (time.days_between(from, to) + slack_days) * months_in_cycle / days_in_cycle / term
-}
-
-// How many terms a renewal is billed for, if the earlier ones account for the time up to
-// `paid_until`. That is before `from` after a grace period, and after it if a part of a term was
-// billed as a whole one.
-pub fn terms_due(paid_until: Date, from: Date, to: Date, term: Months) -> Int {
-  spec added = time.days_between(from, to)
-  spec unpaid = time.days_between(paid_until, to)
-
-  // A client pays for whole terms that were just added, or else for time that no bill has covered.
-  claim result >= 0
-  claim result == 0 or added + 7 >= 30 * term * result or 2 * unpaid > 30 * term
-  claim if result >= 2 { max(added, unpaid) + 7 >= 30 * term * result }
-
-  // The freelancer isn't left with the cost of half a term, or of any whole one.
-  claim if 2 * unpaid >= 31 * term { result >= 1 }
-  claim max(added, unpaid) < 31 * term * (result + 1)
-
-  max(terms_bought(paid_until, to, term), whole_terms(from, to, term))
 }

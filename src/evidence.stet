@@ -7,6 +7,7 @@ import ./inventory { Inventory, Service }
 import ./ledger { Ledger, key_of }
 import ./money { Amount, Money }
 import ./problem { Problem }
+import ./terms { terms_to_bill }
 import ./track { Renewal, Track, is_uncharged, plan_of }
 
 // What a provider says about the service at this position in the inventory.
@@ -214,7 +215,7 @@ pub fn retract(edit ledger: Ledger, service: Service) -> Text {
 }
 
 spec fn cents_due(service: Service, track: Track, evidence: Evidence) -> Int {
-  terms = track.cover(plan_of(service)).terms(track.expires, evidence.expires, service.term)
+  terms = terms_to_bill(track, plan_of(service), evidence.expires)
   if service.payer != :me { return 0 }
   if evidence.price is some(price) { price.units * terms } else { service.price.units * terms }
 }
@@ -227,7 +228,7 @@ fn usual_cost(service: Service, track: Track, evidence: Evidence) -> Money {
 
   if service.payer != :me { return 0 }
 
-  terms = track.cover(plan_of(service)).terms(track.expires, evidence.expires, service.term)
+  terms = terms_to_bill(track, plan_of(service), evidence.expires)
   cents = (evidence.price else service.price).units.checked_mul(terms)
     else fail Problem { message: "the cost of {service.name} is too large" }
   Amount.units(cents)

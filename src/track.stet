@@ -4,7 +4,6 @@ import json { Json }
 import time { Date }
 import ./bill { Bill, Charges }
 import ./chase { Chase }
-import ./cover { Cover }
 import ./inventory { Months, Service }
 import ./money { Money }
 
@@ -120,30 +119,6 @@ pub fn Track.observe(
   @renewals.push(renewal)
   @expires = expires
   renewal
-}
-
-// Each renewal goes by the plan that it was entered on. Those that were saved without one go by the
-// first that was saved, or by `listed` until there is one.
-pub fn Track.cover(self, listed: Plan) -> Cover {
-  oldest = @renewals.first_where(renewal => renewal.plan is not none)?.plan else listed
-  var cover = Cover(@renewals.first()?.from else @expires)
-  for renewal in @renewals {
-    plan = renewal.plan else oldest
-
-    // Earlier versions didn't save `--paid 0`, but it shows where a term of hers has no bill.
-    seems_free = renewal.plan is none
-      and renewal.bill is none
-      and plan.is_mine
-      and cover.terms(renewal.from, renewal.to, plan.months) > 0
-
-    cover = if renewal.is_free() or seems_free {
-      cover.up_to(renewal.to)
-    } else {
-      cover.after(renewal.from, renewal.to, plan.months, renewal.cost() > 0)
-    }
-  }
-
-  cover
 }
 
 pub spec fn is_uncharged(renewal: Renewal) -> Bool {
