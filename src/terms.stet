@@ -76,29 +76,61 @@ fn Cover.up_to(self, to: Date) -> Cover {
   Cover { paid_until: max(@paid_until, to), latest: :ended(to) }
 }
 
-// After a renewal that wasn't made free. What is left over after its terms, such as a free month,
-// is never carried on to a later bill.
+// What a renewal that wasn't made free has added.
+type Addition =
+  | whole_terms(terms: Int)
+  | start_of_term(terms: Int)  // not a whole one, but enough to be billed
+  | rest_of_term               // the end of one that was billed that way
+  | paid_extension             // too little to bill, but she gave it a cost
+  | grace                      // too little to bill, so it counts towards the next renewal
+
+fn Cover.addition(self, from: Date, to: Date, term: Months, has_cost: Bool) -> Addition {
+  terms = @terms(from, to, term)
+  if terms > 0 {
+    if whole_terms(@start(from), to, term) > 0 {
+      :whole_terms(terms)
+    } else {
+      :start_of_term(terms)
+    }
+  } else if has_cost {
+    :paid_extension
+  } else if @latest is :part(began, its_term) and whole_terms(began, to, its_term) > 0 {
+    :rest_of_term
+  } else {
+    :grace
+  }
+}
+
+// After a renewal that wasn't made free. If it has terms or a cost, it accounts for all the time up
+// to its own date, so days that are left over are never carried on to a later bill. If it has
+// neither, it pays for nothing.
 fn Cover.after(self, from: Date, to: Date, term: Months, has_cost: Bool) -> Cover {
+  claim if has_cost or @terms(from, to, term) > 0 {
+    result.paid_until >= to
+  } else {
+    result.paid_until <= @paid_until
+  }
+
   // A whole term may be a week short.
   claim if spans_months(time.days_between(from, to) + 7, term) { result.is_settled(to) }
 
-  terms = @terms(from, to, term)
-  if terms == 0 {
-    if has_cost { return @up_to(to) }
-    is_now_whole = @latest is :part(began, its_term) and whole_terms(began, to, its_term) > 0
-    return if is_now_whole { Cover(min(@paid_until, to)) } else { self }
+  match @addition(from, to, term, has_cost) {
+    :whole_terms(terms) => {
+      // Whole terms move what was paid ahead along with them. They never add to it, even if they're
+      // a few days short.
+      moved = @paid_until.plus_days(time.days_between(@start(from), to)) else last_day
+      Cover { paid_until: max(to, min(@paid_plus(terms * term), moved)), latest: :ended(to) }
+    }
+    :start_of_term(terms) => {
+      Cover { paid_until: max(to, @paid_plus(terms * term)), latest: :part(@paid_until, term) }
+    }
+    :rest_of_term => Cover(min(@paid_until, to))
+    :paid_extension => @up_to(to)
+    :grace => self
   }
-
-  billed_until = @paid_until.plus_months(terms * term) else last_day
-  if whole_terms(@start(from), to, term) == 0 {
-    return Cover { paid_until: max(to, billed_until), latest: :part(@paid_until, term) }
-  }
-
-  // Whole terms move what was paid ahead along with them. They never add to it, even if they're a
-  // few days short.
-  moved = @paid_until.plus_days(time.days_between(@start(from), to)) else last_day
-  Cover { paid_until: max(to, min(billed_until, moved)), latest: :ended(to) }
 }
+
+fn Cover.paid_plus(self, months: Int) -> Date { @paid_until.plus_months(months) else last_day }
 
 // Under half a term of grace then costs nothing. The next renewal has the same terms as without it,
 // and leaves the same cover for all the later ones.
