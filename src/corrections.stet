@@ -1,14 +1,14 @@
-// Correcting what a renewal cost.
+// Putting right what was entered: a renewal's cost, or an expiry date.
 
 import time { Date }
 import unicode
-import ./evidence
+import ./cost_sharing { clients_to_charge, sharers }
 import ./impact { Dependents }
-import ./inventory { Inventory }
-import ./ledger { Ledger }
+import ./inventory { Inventory, Service }
+import ./ledger { Ledger, key_of }
 import ./money { Money }
 import ./problem { Problem }
-import ./track { Track, ends_are_in_order, is_corrected }
+import ./track { Track, ends_are_in_order, is_corrected, is_uncharged }
 
 spec fn is_listed(inventory: Inventory, key: Text) -> Bool {
   any service in inventory.services { unicode.name_key(service.name) == key }
@@ -18,7 +18,7 @@ spec fn is_listed(inventory: Inventory, key: Text) -> Bool {
 spec fn listed_clients(inventory: Inventory, key: Text) -> [Text] {
   at = inventory.services.find_where(service => unicode.name_key(service.name) == key)
     else return []
-  evidence.sharers(inventory, at).map(client => inventory.clients[client].name)
+  sharers(inventory, at).map(client => inventory.clients[client].name)
 }
 
 // Any renewal can be corrected, even if it was charged back. Only one that never had a cost needs
@@ -90,5 +90,43 @@ fn clients_now(inventory: Inventory, service: Str) -> List<Text> {
     result == listed_clients(inventory, unicode.name_key(service))
   }
 
-  evidence.clients_to_charge(inventory, Dependents.new(inventory), inventory.find_service(service))
+  clients_to_charge(inventory, Dependents.new(inventory), inventory.find_service(service))
+}
+
+// Takes back the latest date. Without this, one that was wrongly far ahead would silence the
+// service's reminders for good, since earlier dates are ignored.
+pub fn retract(edit ledger: Ledger, service: Service) -> Text {
+  spec key = key_of(service)
+  claim every other: Text {
+    (succeeds and other == key) or ledger.tracks.get(other) == (old ledger).tracks.get(other)
+  }
+
+  // A wrong date can always be taken back, unless it was charged for.
+  claim succeeds
+    == ((old ledger).tracks.get(key) is some(was)
+      and (was.renewals.last() is not some(latest) or is_uncharged(latest)))
+
+  // Only the latest renewal goes, and only if nobody was charged for it.
+  claim if succeeds
+      and (old ledger).tracks.get(key) is some(was)
+      and was.renewals.last() is some(latest) {
+    is_uncharged(latest)
+      and ledger.tracks.get(key) is some(now)
+      and was.renewals == now.renewals + [latest]
+  }
+
+  edit track = ledger.tracks.get(key_of(service))
+    else fail Problem { message: "{service.name} has no expiry date yet" }
+  wrong = track.expires
+
+  if track.renewals.is_empty() {
+    ledger.tracks.retain((other, _) => other != key_of(service))
+    return "{service.name}: took back {wrong}, and has no expiry date now\n"
+  }
+
+  renewal = track.retract() else fail Problem {
+    message: "the renewal to {wrong} was charged back, so use `charged CLIENT {service.name} --undo` first",
+  }
+
+  "{service.name}: took back {wrong} and anything owed for it, and expires {renewal.from}\n"
 }

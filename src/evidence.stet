@@ -2,13 +2,14 @@
 
 import time { Date }
 import ./bill { Bill }
+import ./cost_sharing { clients_to_charge, sharers }
 import ./impact { Dependents }
 import ./inventory { Inventory, Service }
 import ./ledger { Ledger, key_of }
 import ./money { Amount, Money }
 import ./problem { Problem }
 import ./terms { terms_to_bill }
-import ./track { Renewal, Track, is_uncharged, plan_of }
+import ./track { Renewal, Track, plan_of }
 
 // What a provider says about the service at this position in the inventory.
 pub data Evidence {
@@ -176,44 +177,6 @@ fn enter_one(
   renewal.describe()
 }
 
-// Takes back the latest date. Without this, one that was wrongly far ahead would silence the
-// service's reminders for good, since earlier dates are ignored.
-pub fn retract(edit ledger: Ledger, service: Service) -> Text {
-  spec key = key_of(service)
-  claim every other: Text {
-    (succeeds and other == key) or ledger.tracks.get(other) == (old ledger).tracks.get(other)
-  }
-
-  // A wrong date can always be taken back, unless it was charged for.
-  claim succeeds
-    == ((old ledger).tracks.get(key) is some(was)
-      and (was.renewals.last() is not some(latest) or is_uncharged(latest)))
-
-  // Only the latest renewal goes, and only if nobody was charged for it.
-  claim if succeeds
-      and (old ledger).tracks.get(key) is some(was)
-      and was.renewals.last() is some(latest) {
-    is_uncharged(latest)
-      and ledger.tracks.get(key) is some(now)
-      and was.renewals == now.renewals + [latest]
-  }
-
-  edit track = ledger.tracks.get(key_of(service))
-    else fail Problem { message: "{service.name} has no expiry date yet" }
-  wrong = track.expires
-
-  if track.renewals.is_empty() {
-    ledger.tracks.retain((other, _) => other != key_of(service))
-    return "{service.name}: took back {wrong}, and has no expiry date now\n"
-  }
-
-  renewal = track.retract() else fail Problem {
-    message: "the renewal to {wrong} was charged back, so use `charged CLIENT {service.name} --undo` first",
-  }
-
-  "{service.name}: took back {wrong} and anything owed for it, and expires {renewal.from}\n"
-}
-
 spec fn cents_due(service: Service, track: Track, evidence: Evidence) -> Int {
   terms = terms_to_bill(track, plan_of(service), evidence.expires)
   if service.payer != :me { return 0 }
@@ -232,81 +195,4 @@ fn usual_cost(service: Service, track: Track, evidence: Evidence) -> Money {
   cents = (evidence.price else service.price).units.checked_mul(terms)
     else fail Problem { message: "the cost of {service.name} is too large" }
   Amount.units(cents)
-}
-
-// If a client usually pays for a service, whatever the freelancer pays in their place is theirs
-// alone.
-spec fn shares_cost(inventory: Inventory, service: Size, client: Int) -> Bool {
-  match inventory.services[service].payer {
-    :client(payer) => payer == client
-    :me => any site in inventory.sites {
-      site.client == client and impact.takes_down(inventory, service, site)
-    }
-  }
-}
-
-// Each client counts once, however many of their sites depend on the service, and they're in the
-// order of clients.csv.
-pub spec fn sharers(inventory: Inventory, service: Size) -> [Int] {
-  range_list(0, inventory.clients.size).filter(client => shares_cost(inventory, service, client))
-}
-
-pub fn clients_to_charge(
-  inventory: Inventory,
-  dependents: Dependents,
-  service: Size,
-) -> List<Text> {
-  proved require dependents.is_for(inventory)
-  claim result == sharers(inventory, service).map(client => inventory.clients[client].name)
-
-  clients = client_positions(inventory, dependents, service)
-  var names = List<Text>()
-  for at, client in clients {
-    invariant every before in 0..at {
-      clients[before] < inventory.clients.size
-        and names[before] == inventory.clients[clients[before]].name
-    }
-
-    names.push(inventory.clients[client].name)
-  }
-
-  proof are_the_sharers(inventory, service, clients)
-  names
-}
-
-fn client_positions(inventory: Inventory, dependents: Dependents, service: Size) -> List<Size> {
-  proved require dependents.is_for(inventory)
-  claim service < inventory.services.size
-  claim every client: Size {
-    result.has(client) == shares_cost(inventory, service, client)
-  }
-
-  claim every at in 1..result.size { result[at - 1] < result[at] }
-
-  clients: List<Size> = match inventory.services[service].payer {
-    :client(client) => [client]
-    :me => Set.of(dependents.sites_down(inventory, service).map(site => site.client)).keys()
-  }
-
-  clients.sorted()
-}
-
-proof fn are_the_sharers(inventory: Inventory, service: Size, clients: [Size]) {
-  require service < inventory.services.size
-  require every client in clients { client < inventory.clients.size }
-  require every client: Size {
-    clients.has(client) == shares_cost(inventory, service, client)
-  }
-
-  require every at in 1..clients.size { clients[at - 1] < clients[at] }
-  claim clients.map(client => Int(client)) == sharers(inventory, service)
-
-  spec found = clients.map(client => Int(client))
-  spec wanted = sharers(inventory, service)
-  prove every client in clients {
-    range_list(0, inventory.clients.size)[client] == client and wanted.has(client)
-  }
-
-  prove every client in wanted { clients.has(client) and found.has(client) }
-  same_members_sorted(found, wanted, (a, b) => a < b)
 }

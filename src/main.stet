@@ -143,7 +143,7 @@ fn Desk.enter(self, found: [Evidence]) -> Text {
 
 fn Desk.retract(self, name: Str) -> Text {
   service = @inventory.service(name)
-  storage.change_ledger(@folder, (edit ledger) => evidence.retract(edit ledger, service))
+  storage.change_ledger(@folder, (edit ledger) => corrections.retract(edit ledger, service))
 }
 
 fn Desk.correct_cost(self, name: Str, cost: money.Money, to: Date?) -> Text {
