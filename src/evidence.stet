@@ -20,6 +20,9 @@ pub data Evidence {
   is_typed: Bool = false,  // she gave the date herself, so it isn't a provider's placeholder
 }
 
+// What came of entering a date.
+type Outcome = skipped | tracked | not_later(known: Date) | renewed(Renewal)
+
 // Beyond this, a date may well be a placeholder, such as 9999-12-31 for "never" or 1970-01-01 for
 // "not known yet".
 const max_days_away = 4000
@@ -63,7 +66,8 @@ pub fn enter(edit ledger: Ledger, inventory: Inventory, found: [Evidence], today
 
     service = inventory.services[evidence.service]
     clients = clients_to_charge(inventory, dependents, evidence.service)
-    text.add("{service.name}: {enter_one(edit ledger, service, clients, evidence, today)}\n")
+    outcome = enter_one(edit ledger, service, clients, evidence, today)
+    text.add("{service.name}: {outcome.describe(evidence.expires)}\n")
   }
 
   text
@@ -82,7 +86,7 @@ fn enter_one(
   clients: [Text],
   evidence: Evidence,
   today: Date,
-) -> Text {
+) -> Outcome {
   spec key = key_of(service)
   claim every other: Text {
     other == key or ledger.tracks.get(other) == (old ledger).tracks.get(other)
@@ -139,42 +143,62 @@ fn enter_one(
         and now.renewals.is_empty())
   }
 
-  expires = evidence.expires
-  known = ledger.track(service)?.expires
-  days_ahead = time.days_between(today, expires)
-  if days_ahead.abs() > max_days_away and (known is not some(date) or expires > date) {
-    too_far = "over {max_days_away} days away"
-    if not evidence.is_typed { return "skipped {expires}, which is {too_far}" }
-    if days_ahead > 0 and known is not none and service.payer == :me and evidence.paid is none {
-      fail Problem {
-        message: "{expires} is {too_far}, so use --paid to say what you paid for {service.name}",
-      }
-    }
-  }
-
   edit track = ledger.tracks.get(key_of(service)) else {
-    if evidence.paid is not none {
-      fail Problem { message: "--paid needs a renewal, so record the previous expiry date first" }
-    }
-
-    ledger.tracks[key_of(service)] = Track.new(service.name, expires)
-    return "now tracked, expires {expires}"
+    if evidence.may_be_placeholder(today) { return :skipped }
+    refuse_paid(evidence, none)
+    ledger.tracks[key_of(service)] = Track.new(service.name, evidence.expires)
+    return :tracked
   }
 
-  if expires <= track.expires {
-    if evidence.paid is not none {
-      fail Problem { message: "--paid needs a renewal, but {expires} isn't after {track.expires}" }
-    }
-
-    if expires == track.expires { return "unchanged, expires {expires}" }
-    return "ignored {expires}, which is before the known expiry {track.expires}"
+  if evidence.expires <= track.expires {
+    refuse_paid(evidence, track.expires)
+    return :not_later(track.expires)
   }
 
-  cost = evidence.paid else usual_cost(service, track, evidence)
+  if evidence.may_be_placeholder(today) { return :skipped }
+  :renewed(renew(edit track, service, clients, evidence, today))
+}
+
+fn Evidence.may_be_placeholder(self, today: Date) -> Bool {
+  not @is_typed and time.days_between(today, @expires).abs() > max_days_away
+}
+
+// For a date that renews nothing, so that what she paid is never silently dropped.
+fn refuse_paid(evidence: Evidence, known: Date?) {
+  if evidence.paid is none { return }
+
+  why = known.map(date => "but {evidence.expires} isn't after {date}")
+    else "so record the previous expiry date first"
+  fail Problem { message: "--paid needs a renewal, {why}" }
+}
+
+fn renew(
+  edit track: Track,
+  service: Service,
+  clients: [Text],
+  evidence: Evidence,
+  today: Date,
+) -> Renewal {
+  (cost, is_waived) = if evidence.paid is some(paid) {
+    (paid, paid == 0)
+  } else {
+    refuse_far_bill(service, evidence.expires, today)
+    (usual_cost(service, track, evidence), false)
+  }
+
   bill: Bill? = if cost > 0 { Bill.new(cost, clients) } else { none }
-  renewal = track.observe(expires, today, bill, plan_of(service), evidence.paid == 0)
+  track.observe(evidence.expires, today, bill, plan_of(service), is_waived)
     else panic("a later date is a renewal")
-  renewal.describe()
+}
+
+// A date that far ahead, such as a lifetime license's, says nothing about how many terms she
+// bought.
+fn refuse_far_bill(service: Service, expires: Date, today: Date) {
+  if service.payer == :me and time.days_between(today, expires) > max_days_away {
+    fail Problem {
+      message: "{expires} is {too_far()}, so use --paid to say what you paid for {service.name}",
+    }
+  }
 }
 
 spec fn cents_due(service: Service, track: Track, evidence: Evidence) -> Int {
@@ -196,3 +220,15 @@ fn usual_cost(service: Service, track: Track, evidence: Evidence) -> Money {
     else fail Problem { message: "the cost of {service.name} is too large" }
   Amount.units(cents)
 }
+
+fn Outcome.describe(self, expires: Date) -> Text {
+  match self {
+    :skipped => "skipped {expires}, which is {too_far()}"
+    :tracked => "now tracked, expires {expires}"
+    :not_later(known) if known == expires => "unchanged, expires {expires}"
+    :not_later(known) => "ignored {expires}, which is before the known expiry {known}"
+    :renewed(renewal) => renewal.describe()
+  }
+}
+
+fn too_far() -> Text { "over {max_days_away} days away" }
