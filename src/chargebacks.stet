@@ -2,7 +2,7 @@
 
 import time { Date }
 import unicode
-import ./bill { Bill, Charge, Share }
+import ./bill { Charge, Share }
 import ./ledger { Ledger }
 import ./money { Amount }
 import ./problem { Problem }
@@ -99,9 +99,9 @@ fn track_lines(service: Text, track: Track) -> List<Line> {
 }
 
 // What's left to charge back, by the key of each client's name.
-data Debts { by_client: Map<Text, List<Line>>, total: Amount }
+pub data Debts { by_client: Map<Text, List<Line>>, total: Amount }
 
-fn debts(ledger: Ledger) -> Debts {
+pub fn debts(ledger: Ledger) -> Debts {
   claim if succeeds { result.total.units == outstanding(ledger) }
 
   // Each share that differs from its charges is listed under its own client, and no other share is.
@@ -145,18 +145,6 @@ fn by_client(lines: [Line]) -> Map<Text, List<Line>> {
   groups = sorted.group_by(line => client_key(line))
   prove every line in sorted { groups.get(client_key(line)) is some(own) and own.has(line) }
   groups
-}
-
-pub fn owed(ledger: Ledger) -> Text {
-  open = debts(ledger)
-  if open.by_client.is_empty() { return "Nothing is left to charge back.\n" }
-
-  var text = ""
-  for _, lines in open.by_client {
-    text.add("{lines[0].share.client}: {total(lines)}\n{itemize(ledger, lines)}\n")
-  }
-
-  "{text}Total to charge back: {open.total}\n"
 }
 
 spec fn is_for(client: Str, service: Text?, key: Text, share: Share) -> Bool {
@@ -209,8 +197,8 @@ spec fn is_settled(now: Share?, was: Share, today: Date, run: Int) -> Bool {
     and added.run == run
 }
 
-// Settles all of a client's lines, or just those for one service.
-pub fn mark_charged(edit ledger: Ledger, client: Str, service: Text?, today: Date) -> Text {
+// Settles all of a client's lines, or just those for one service. Returns them as they were before.
+pub fn mark_charged(edit ledger: Ledger, client: Str, service: Text?, today: Date) -> List<Line> {
   // Just this client's open shares are settled, so none is charged twice, and no other debt is
   // lost.
   claim if succeeds {
@@ -232,7 +220,7 @@ pub fn mark_charged(edit ledger: Ledger, client: Str, service: Text?, today: Dat
   open = open_lines(ledger, client, service)
   run = next_run(ledger, client)
   put_charges(edit ledger, settle_all(open, today, run))
-  "Charged back to {open[0].share.client}: {total(open)}\n{itemize(ledger, open)}"
+  open
 }
 
 fn settle_all(lines: [Line], today: Date, run: Int) -> List<Line> {
@@ -299,8 +287,8 @@ spec fn is_reopened(now: Share?, was: Share) -> Bool {
 }
 
 // Takes back the charges of the client's latest `charged`. With a service, it takes back just that
-// service's charges, from the latest run that made any.
-pub fn undo_charged(edit ledger: Ledger, client: Str, service: Text?) -> Text {
+// service's charges, from the latest run that made any. Returns the lines as they now are.
+pub fn undo_charged(edit ledger: Ledger, client: Str, service: Text?) -> List<Line> {
   // It changes nothing but this client's last charges, so every correction is kept.
   claim every place: Place {
     share_at(ledger, place) == share_at(old ledger, place)
@@ -325,7 +313,7 @@ pub fn undo_charged(edit ledger: Ledger, client: Str, service: Text?) -> Text {
   }
 
   put_charges(edit ledger, open)
-  "Owed again by {open[0].share.client}: {total(open)}\n{itemize(ledger, open)}"
+  open
 }
 
 fn reopened(line: Line) -> Line {
@@ -476,40 +464,4 @@ pub fn total(lines: [Line]) -> Amount {
   }
 
   sum
-}
-
-// A line as it's printed.
-pub data Words { service: Text, dates: Text, amount: Text, working: Text? }
-
-pub fn Line.words(self, ledger: Ledger) -> Words {
-  track = ledger.tracks.get(@place.service) else panic("a line comes from a track")
-  renewal = track.renewals[@place.renewal]
-  bill = renewal.bill else panic("a line comes from a bill")
-
-  Words {
-    service: track.name,
-    dates: "{renewal.from} to {renewal.to}",
-    amount: "{@share.owed()}",
-    working: working(bill, @share),
-  }
-}
-
-fn itemize(ledger: Ledger, lines: [Line]) -> Text {
-  var rows = List<List<Text>>()
-  for line in lines {
-    words = line.words(ledger)
-    var row: List<Text> = ["", words.service, words.dates, words.amount]
-    if words.working is some(note) { row.push(note) }
-    rows.push(row)
-  }
-
-  unicode.format_table(rows, [:left, :left, :left, :right])
-}
-
-// How a line's amount comes about, unless it's simply the whole cost.
-fn working(bill: Bill, share: Share) -> Text? {
-  is_shared = bill.shares.size > 1
-  part = if is_shared { "1/{bill.shares.size} of {bill.cost}" } else { "{bill.cost}" }
-  if not share.charges.is_empty() { return "{part}, less {share.charged()} charged" }
-  if is_shared { part } else { none }
 }

@@ -3,6 +3,7 @@ import json
 import time { Date }
 import ./chargebacks
 import ./chase { Answer }
+import ./debt_report
 import ./drafts
 import ./evidence { Evidence }
 import ./follow_up
@@ -151,7 +152,7 @@ fn expect_reminders(inventory: Inventory, ledger: Ledger, model: [Modeled], toda
 }
 
 fn expect_owed(ledger: Ledger, client: Str, cents: Int) {
-  report = chargebacks.owed(ledger)
+  report = debt_report.owed(ledger)
   if cents == 0 {
     expect not report.contains(client)
   } else {

@@ -9,6 +9,7 @@ import ./chargebacks
 import ./chase { Answer }
 import ./corrections
 import ./dates
+import ./debt_report
 import ./drafts
 import ./evidence { Evidence }
 import ./exports
@@ -115,7 +116,7 @@ fn run(options: Options) -> Text {
     :draft => desk.draft()
     :sent(payers) => desk.mark_sent(payers)
     :answered(name, said) => desk.note_answer(name, said.promised)
-    :owed => chargebacks.owed(storage.load_ledger(folder))
+    :owed => debt_report.owed(storage.load_ledger(folder))
     :statement(client) => statement.message(inventory, storage.load_ledger(folder), client)
     :charged(client, service, how) => desk.mark_charged(client, service, how.undo)
   }
@@ -176,10 +177,12 @@ fn Desk.note_answer(self, name: Str, promised: Date?) -> Text {
 fn Desk.mark_charged(self, client: Str, service: Text?, is_undo: Bool) -> Text {
   storage.change_ledger(@folder, (edit ledger) => {
     if is_undo {
-      return chargebacks.undo_charged(edit ledger, client, service)
+      reopened = chargebacks.undo_charged(edit ledger, client, service)
+      debt_report.undone(ledger, reopened)
+    } else {
+      settled = chargebacks.mark_charged(edit ledger, client, service, @today)
+      debt_report.charged(ledger, settled)
     }
-
-    chargebacks.mark_charged(edit ledger, client, service, @today)
   })
 }
 

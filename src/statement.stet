@@ -3,6 +3,7 @@
 import time { Date }
 import unicode
 import ./chargebacks { Line, Place, are_open_lines, owed_on, share_at }
+import ./debt_report
 import ./impact { Dependents }
 import ./inventory { Client, Inventory, Site }
 import ./ledger { Ledger, key_of }
@@ -132,7 +133,7 @@ pub fn message(inventory: Inventory, ledger: Ledger, client: Str) -> Text {
 }
 
 fn describe(ledger: Ledger, item: Item) -> Text {
-  words = item.line.words(ledger)
+  words = debt_report.words_of(ledger, item.line)
   working = words.working.map(note => " ({note})") else ""
   var text = "* {words.service}, {words.dates}: {words.amount}{working}\n"
   if not item.needed_by.is_empty() {
