@@ -2,11 +2,11 @@
 
 import unicode
 import ./bill { Bill, Share }
-import ./chargebacks { Line, debts, total }
+import ./debts { Line, open_debts, total }
 import ./ledger { Ledger }
 
 pub fn owed(ledger: Ledger) -> Text {
-  open = debts(ledger)
+  open = open_debts(ledger)
   if open.by_client.is_empty() { return "Nothing is left to charge back.\n" }
 
   var text = ""

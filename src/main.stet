@@ -22,6 +22,7 @@ import ./reports
 import ./sheet
 import ./statement
 import ./storage
+import ./undo
 import ./wording
 
 // Every command that saves does so in one step, and while other runs wait.
@@ -177,7 +178,7 @@ fn Desk.note_answer(self, name: Str, promised: Date?) -> Text {
 fn Desk.mark_charged(self, client: Str, service: Text?, is_undo: Bool) -> Text {
   storage.change_ledger(@folder, (edit ledger) => {
     if is_undo {
-      reopened = chargebacks.undo_charged(edit ledger, client, service)
+      reopened = undo.undo_charged(edit ledger, client, service)
       debt_report.undone(ledger, reopened)
     } else {
       settled = chargebacks.mark_charged(edit ledger, client, service, @today)

@@ -2,8 +2,9 @@
 
 import time { Date }
 import unicode
-import ./chargebacks { Line, Place, are_open_lines, owed_on, share_at }
+import ./chargebacks
 import ./debt_report
+import ./debts { Line, Place, are_open_lines, owed_on, share_at }
 import ./impact { Dependents }
 import ./inventory { Client, Inventory, Site }
 import ./ledger { Ledger, key_of }
@@ -54,9 +55,9 @@ fn prepare(inventory: Inventory, ledger: Ledger, client: Str) -> Statement {
   }
 
   reader = inventory.find_client(client)
-  lines = chargebacks.open_lines(ledger, client, none)
+  lines = debts.open_lines(ledger, client, none)
   items = with_sites(inventory, reader, lines)
-  Statement { to: inventory.clients[reader], items, total: chargebacks.total(lines) }
+  Statement { to: inventory.clients[reader], items, total: debts.total(lines) }
 }
 
 // A `charged` straight after a statement charges each of its lines for the amount shown, and
