@@ -18,7 +18,7 @@ spec fn is_settled(now: Share?, was: Share, today: Date, run: Int) -> Bool {
 }
 
 // Settles all of a client's lines, or just those for one service. Returns them as they were before.
-pub fn mark_charged(edit ledger: Ledger, client: Str, service: Text?, today: Date) -> List<Line> {
+pub fn charge_client(edit ledger: Ledger, client: Str, service: Text?, today: Date) -> List<Line> {
   // Just this client's open shares are settled, so none is charged twice, and no other debt is
   // lost.
   claim if succeeds {

@@ -1,5 +1,4 @@
-// Finding the clients' shares in the ledger, and what's still owed on them. Nothing here changes
-// it.
+// Finding the clients' shares in the ledger, and what's still owed on them.
 
 import unicode
 import ./bill { Share }

@@ -119,7 +119,7 @@ test "any history agrees with the model" (steps: List<Step>) {
         model[service] = Modeled { ..model[service], is_answered: true, promised }
       }
       :charge_ann => if ann_owes > 0 {
-        _ = chargebacks.mark_charged(edit ledger, "Ann", none, date(today))
+        _ = chargebacks.charge_client(edit ledger, "Ann", none, date(today))
         ann_owes = 0
       }
     }

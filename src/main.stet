@@ -119,7 +119,7 @@ fn run(options: Options) -> Text {
     :answered(name, said) => desk.note_answer(name, said.promised)
     :owed => debt_report.owed(storage.load_ledger(folder))
     :statement(client) => statement.message(inventory, storage.load_ledger(folder), client)
-    :charged(client, service, how) => desk.mark_charged(client, service, how.undo)
+    :charged(client, service, how) => desk.charge_or_undo(client, service, how.undo)
   }
 }
 
@@ -175,13 +175,13 @@ fn Desk.note_answer(self, name: Str, promised: Date?) -> Text {
   })
 }
 
-fn Desk.mark_charged(self, client: Str, service: Text?, is_undo: Bool) -> Text {
+fn Desk.charge_or_undo(self, client: Str, service: Text?, is_undo: Bool) -> Text {
   storage.change_ledger(@folder, (edit ledger) => {
     if is_undo {
       reopened = undo.undo_charged(edit ledger, client, service)
       debt_report.undone(ledger, reopened)
     } else {
-      settled = chargebacks.mark_charged(edit ledger, client, service, @today)
+      settled = chargebacks.charge_client(edit ledger, client, service, @today)
       debt_report.charged(ledger, settled)
     }
   })

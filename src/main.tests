@@ -1198,7 +1198,8 @@ fn undone(service: Str = "") -> Text {
     else panic("the first line has a total")
 }
 
-test "each --undo goes back one run, and with a service takes back just its marks" with scenarios {
+test "each --undo goes back one run, and with a service takes back just its charges"
+    with scenarios {
   with_hosting_renewed(() => {
     _ = on("2027-03-03", "charged 'Cedar Yoga'")
     add_month("2027-05-15")
@@ -1727,7 +1728,7 @@ test "an import that's refused partway saves none of its earlier lines" with sce
   })
 }
 
-test "a total that's too large is refused, and marks nothing as charged" with scenarios {
+test "a total that's too large is refused, and charges nothing" with scenarios {
   in_example(() => {
     _ = output_of("record cedar-domain 2027-08-15")
     for year in [2028, 2029] {

@@ -72,7 +72,7 @@ pub fn charged_settles_statement(
 
   spec before = ledger
   statement = prepare(inventory, ledger, client)
-  _ = chargebacks.mark_charged(edit ledger, client, none, today)
+  _ = chargebacks.charge_client(edit ledger, client, none, today)
   proof_only(
     (every line in statement.lines() {
       share_at(ledger, line.place) is some(now)

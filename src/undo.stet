@@ -2,24 +2,24 @@
 
 import time { Date }
 import ./bill { Share }
-import ./chargebacks { latest_run, mark_charged, next_run, put_charges }
+import ./chargebacks { latest_run, charge_client, next_run, put_charges }
 import ./debts { Line, Place, for_service, is_for, lines_of, share_at }
 import ./ledger { Ledger }
 import ./problem { Problem }
 
 // This compares two shares' last charges. Those with no run go by their day, and are older than all
 // the others.
-spec fn was_marked_after(one: Share, other: Share) -> Bool {
+spec fn was_charged_after(one: Share, other: Share) -> Bool {
   ours = one.charges.last() else return false
   theirs = other.charges.last() else return true
   if ours.run is some(run) { return theirs.run is not some(its) or run > its }
   theirs.run is none and ours.on > theirs.on
 }
 
-spec fn is_latest_mark(share: Share, ledger: Ledger, client: Str, service: Text?) -> Bool {
+spec fn is_in_latest_run(share: Share, ledger: Ledger, client: Str, service: Text?) -> Bool {
   not share.charges.is_empty() and every place: Place {
     if share_at(ledger, place) is some(other) and is_for(client, service, place.service, other) {
-      not was_marked_after(other, share)
+      not was_charged_after(other, share)
     }
   }
 }
@@ -49,12 +49,12 @@ pub fn undo_charged(edit ledger: Ledger, client: Str, service: Text?) -> List<Li
     every place: Place {
       if share_at(old ledger, place) is some(share)
           and is_for(client, service, place.service, share) {
-        (share_at(ledger, place) != share) == is_latest_mark(share, old ledger, client, service)
+        (share_at(ledger, place) != share) == is_in_latest_run(share, old ledger, client, service)
       }
     }
   }
 
-  open = last_marked(ledger, client, service).map(line => reopened(line))
+  open = lines_to_reopen(ledger, client, service).map(line => reopened(line))
   if open.is_empty() {
     fail Problem { message: "{client} wasn't charged{for_service(service)}" }
   }
@@ -68,35 +68,35 @@ fn reopened(line: Line) -> Line {
   Line { ..line, share: Share { ..line.share, charges: charges[..charges.size - 1] } }
 }
 
-fn last_marked(ledger: Ledger, client: Str, service: Text?) -> List<Line> {
+fn lines_to_reopen(ledger: Ledger, client: Str, service: Text?) -> List<Line> {
   claim every line in result {
     share_at(ledger, line.place) == line.share
       and is_for(client, service, line.place.service, line.share)
-      and is_latest_mark(line.share, ledger, client, service)
+      and is_in_latest_run(line.share, ledger, client, service)
   }
 
   claim every place: Place {
     if share_at(ledger, place) is some(share)
         and is_for(client, service, place.service, share)
-        and is_latest_mark(share, ledger, client, service) {
+        and is_in_latest_run(share, ledger, client, service) {
       result.has(Line { place, share })
     }
   }
 
-  latest_marks(lines_of(ledger, client, service))
+  most_recently_charged(lines_of(ledger, client, service))
 }
 
-fn latest_marks(lines: [Line]) -> List<Line> {
+fn most_recently_charged(lines: [Line]) -> List<Line> {
   claim every line in result {
     lines.has(line)
       and not line.share.charges.is_empty()
-      and every other in lines { not was_marked_after(other.share, line.share) }
+      and every other in lines { not was_charged_after(other.share, line.share) }
   }
 
   claim every line in lines {
     result.has(line)
       or line.share.charges.is_empty()
-      or any other in lines { was_marked_after(other.share, line.share) }
+      or any other in lines { was_charged_after(other.share, line.share) }
   }
 
   if latest_run(lines) is some(run) {
@@ -121,7 +121,7 @@ pub fn undo_reverses_charged(
   }
 
   spec run = next_run(ledger, client)
-  _ = mark_charged(edit ledger, client, service, today)
+  _ = charge_client(edit ledger, client, service, today)
   undone: Text? = if repeats_service { service } else { none }
 
   // The latest run is the one that was just made.
@@ -138,7 +138,7 @@ pub fn undo_reverses_charged(
   // So `--undo` picks just the shares that `charged` settled.
   prove every place: Place {
     if share_at(ledger, place) is some(share) and is_for(client, undone, place.service, share) {
-      is_latest_mark(share, ledger, client, undone) == (share_at(old ledger, place) != share)
+      is_in_latest_run(share, ledger, client, undone) == (share_at(old ledger, place) != share)
     }
   }
 
