@@ -2,22 +2,9 @@
 import server/scenarios {
   CommandResult, check_all_or_nothing, check_concurrent, read_file, run_command, write_file,
 }
-
-const example = embed "../example/"
-
-fn in_example(scene: fn()) { scenarios.run(main, autostart: false, files: example, scene) }
-
-// Runs a command that has to succeed, and returns what it printed, less the last line break.
-fn output_of(arguments: Str) -> Text {
-  result = run_command(arguments)
-  expect (result.exit_code, result.stderr) == (0, "")
-  result.stdout.trim_suffix("\n")
-}
-
-fn on(today: Str, arguments: Str) -> Text { output_of("--today {today} {arguments}") }
-
-fn refused(message: Str) -> CommandResult {
-  CommandResult { exit_code: 1, stderr: "renewals: {message}\n" }
+import ./commands/helpers {
+  edit_services, in_example, on, output_of, record_all, refused, subjects_on, total_owed, undone,
+  with_hosting_renewed, with_notice_sent,
 }
 
 test "impact follows a chain of services" with scenarios {
@@ -348,13 +335,6 @@ test "a client gets one message, with the most urgent service first" with scenar
   })
 }
 
-// Changes services.csv as the user would.
-fn edit_services(before: Str, after: Str) {
-  services = read_file("services.csv") else panic("the example has this file")
-  expect services.contains(before)
-  write_file("services.csv", services.replace(before, after))
-}
-
 test "a client who pays for a shared service isn't told about other clients" with scenarios {
   in_example(() => {
     edit_services("VPS 2,me", "VPS 2,Birch Dental")
@@ -376,12 +356,6 @@ test "whichever client pays for a shared service hears of just their own sites" 
     _ = output_of("record studio-hosting 2027-01-20")
     expect on("2027-01-06", "draft").contains("A lapse takes down: {sites}\n")
   })
-}
-
-fn subjects_on(today: Str) -> Text {
-  output = on(today, "draft")
-  subjects = output.lines().filter_map(line => line.strip_prefix("Subject: "))
-  subjects.map(subject => subject.cut(':').0).join(", ")
 }
 
 test "a reminder only counts once it's sent, and then silence escalates it" with scenarios {
@@ -465,15 +439,6 @@ test "a message opens more firmly at each level" with scenarios {
       ("2027-01-31", "Something has expired,"),
     )
     expect on(today, "draft").contains("Hello Acme Bakery,\n\n{opening}")
-  })
-}
-
-fn with_notice_sent(scene: fn()) {
-  in_example(() => {
-    _ = output_of("record acme-domain 2027-01-30")
-    expect subjects_on("2026-12-31") == "Notice"
-    _ = on("2026-12-31", "sent")
-    scene()
   })
 }
 
@@ -743,38 +708,37 @@ test "an extension of under half a term, and then the rest of it, are billed onc
   })
 }
 
-// Records each expiry date of the yearly cedar-domain in turn, and returns the last line of `owed`.
-fn owed_after(dates: Str) -> Text {
-  for date in dates.words() { _ = output_of("record cedar-domain {date}") }
-  output_of("owed").lines().last() else panic("owed always prints something")
-}
-
 test "a year that's added in halves or quarters is billed once" with scenarios {
   in_example(() => {
     dates = each(
       "2027-04-01 2027-10-01 2028-04-01",
       "2027-01-20 2027-04-20 2027-07-20 2027-10-20 2028-01-20",
     )
-    expect owed_after(dates) == "Total to charge back: 16.50"
+    record_all("cedar-domain", dates.words().list())
+    expect total_owed() == "Total to charge back: 16.50"
   })
 }
 
 test "a grace period doesn't hide one year of a two-year renewal" with scenarios {
   in_example(() => {
-    expect owed_after("2027-01-20 2027-02-19 2029-01-20") == "Total to charge back: 33.00"
+    record_all("cedar-domain", ["2027-01-20", "2027-02-19", "2029-01-20"])
+    expect total_owed() == "Total to charge back: 33.00"
   })
 }
 
 test "free days on top of whole terms never add up to another bill" with scenarios {
   in_example(() => {
-    expect owed_after("2027-01-01 2028-05-01 2029-09-01 2031-01-01 2031-03-01")
-      == "Total to charge back: 49.50"
+    record_all("cedar-domain", [
+      "2027-01-01", "2028-05-01", "2029-09-01", "2031-01-01", "2031-03-01",
+    ])
+    expect total_owed() == "Total to charge back: 49.50"
   })
 }
 
 test "a whole term is billed even if the one before it was short" with scenarios {
   in_example(() => {
-    expect owed_after("2027-04-01 2027-10-01 2028-09-28") == "Total to charge back: 33.00"
+    record_all("cedar-domain", ["2027-04-01", "2027-10-01", "2028-09-28"])
+    expect total_owed() == "Total to charge back: 33.00"
   })
 }
 
@@ -782,7 +746,8 @@ test "time that --paid covered isn't billed again" with scenarios {
   in_example(() => {
     _ = output_of("record cedar-domain 2027-01-01")
     _ = output_of("record cedar-domain 2027-05-01 --paid 5")
-    expect owed_after("2027-09-01") == "Total to charge back: 5.00"
+    record_all("cedar-domain", ["2027-09-01"])
+    expect total_owed() == "Total to charge back: 5.00"
   })
 }
 
@@ -796,39 +761,31 @@ test "a term that was billed past the calendar's end isn't billed again" with sc
   })
 }
 
-// Each entry is a date, which may have options after it. Returns the last line of `owed`.
-fn owed_for(service: Str, entries: [Str]) -> Text {
-  for entry in entries { _ = on("2027-01-07", "record {service} {entry}") }
-  owed_after("")
-}
-
 test "a grace period after a free extension isn't billed" with scenarios {
   in_example(() => {
-    _ = owed_for("panel-license", ["2027-01-01"])
+    record_all("panel-license", ["2027-01-01"])
     expect on("2027-01-07", "record panel-license 2027-01-15 --paid 0")
       == "panel-license: renewed from 2027-01-01 to 2027-01-15, with nothing to charge back"
     expect on("2027-01-15", "record panel-license 2027-01-18")
       == "panel-license: renewed from 2027-01-15 to 2027-01-18, with nothing to charge back"
-    expect owed_for("panel-license", ["2027-02-15"]) == "Total to charge back: 10.00"
+    record_all("panel-license", ["2027-02-15"])
+    expect total_owed() == "Total to charge back: 10.00"
   })
 }
 
 test "a free extension of over half a term doesn't hide the next term" with scenarios {
   in_example(() => {
-    expect owed_for("panel-license", [
-      "2027-01-20",
-      "2027-02-05 --paid 0",
-      "2027-02-12",
-      "2027-03-05",
-    ]) == "Total to charge back: 10.00"
+    record_all("panel-license", ["2027-01-20", "2027-02-05 --paid 0", "2027-02-12", "2027-03-05"])
+    expect total_owed() == "Total to charge back: 10.00"
   })
 }
 
 test "cost 0 makes an extension free, even if it had no bill" with scenarios {
   in_example(() => {
-    _ = owed_for("panel-license", ["2027-01-01", "2027-01-15"])
+    record_all("panel-license", ["2027-01-01", "2027-01-15"])
     _ = output_of("cost panel-license 0")
-    expect owed_for("panel-license", ["2027-01-18", "2027-02-15"]) == "Total to charge back: 10.00"
+    record_all("panel-license", ["2027-01-18", "2027-02-15"])
+    expect total_owed() == "Total to charge back: 10.00"
   })
 }
 
@@ -838,33 +795,35 @@ test "a 28-day term is billed after a grace period" with scenarios {
       _ = on("2027-01-07", "record panel-license 2026-{day}")
     }
 
-    expect owed_for("panel-license", ["2026-12-16"]) == "Total to charge back: 60.00"
+    record_all("panel-license", ["2026-12-16"])
+    expect total_owed() == "Total to charge back: 60.00"
   })
 }
 
 test "a year that the client paid for isn't billed as half of her two years" with scenarios {
   in_example(() => {
     edit_services("me,16.50,12", "Cedar Yoga,16.50,12")
-    _ = owed_after("2026-01-20 2027-01-20")
+    record_all("cedar-domain", ["2026-01-20", "2027-01-20"])
     edit_services("Cedar Yoga,16.50,12", "me,33.00,24")
-    expect owed_after("2027-01-21 2029-01-20") == "Total to charge back: 33.00"
+    record_all("cedar-domain", ["2027-01-21", "2029-01-20"])
+    expect total_owed() == "Total to charge back: 33.00"
   })
 }
 
 test "a longer term is billed after a grace period" with scenarios {
   in_example(() => {
     edit_services("250.00,12", "60.00,3")
-    _ = owed_for("studio-hosting", ["2026-10-01", "2027-01-01"])
+    record_all("studio-hosting", ["2026-10-01", "2027-01-01"])
     edit_services("60.00,3", "120.00,6")
-    expect owed_for("studio-hosting", ["2027-01-15", "2027-07-01"])
-      == "Total to charge back: 180.00"
+    record_all("studio-hosting", ["2027-01-15", "2027-07-01"])
+    expect total_owed() == "Total to charge back: 180.00"
   })
 }
 
 test "a date that renews nothing isn't costed, even if its grace is now several terms"
     with scenarios {
   in_example(() => {
-    _ = owed_for("cedar-domain", ["2027-01-01", "2027-06-01"])
+    record_all("cedar-domain", ["2027-01-01", "2027-06-01"])
     edit_services("16.50,12", "90000000000000000,1")
     expect on("2027-01-07", "record cedar-domain 2027-06-01")
       == "cedar-domain: unchanged, expires 2027-06-01"
@@ -905,16 +864,18 @@ test "a grace period that an earlier version saved doesn't hide a 28-day term" w
 test "a term of hers that an earlier version saved with no bill was free" with scenarios {
   in_example(() => {
     write_old_renewals("2027-01-20 2027-02-05")
-    expect owed_for("panel-license", ["2027-02-12", "2027-03-05"]) == "Total to charge back: 10.00"
+    record_all("panel-license", ["2027-02-12", "2027-03-05"])
+    expect total_owed() == "Total to charge back: 10.00"
   })
 }
 
 test "old renewals stop going by the files once there's a new one" with scenarios {
   in_example(() => {
     write_old_renewals("2027-01-01 2027-02-01", "2027-02-01")
-    _ = owed_for("panel-license", ["2027-03-01"])
+    record_all("panel-license", ["2027-03-01"])
     edit_services("10.00,1", "20.00,2")
-    expect owed_for("panel-license", ["2027-04-05"]) == "Total to charge back: 30.00"
+    record_all("panel-license", ["2027-04-05"])
+    expect total_owed() == "Total to charge back: 30.00"
   })
 }
 
@@ -938,15 +899,17 @@ test "a client's part of a term that an earlier version saved wasn't free, so th
 test "a part of a term that was listed at 0 wasn't made free, so the rest is" with scenarios {
   in_example(() => {
     edit_services("me,16.50,12", "me,0,12")
-    _ = owed_for("cedar-domain", ["2027-01-01", "2027-08-01"])
+    record_all("cedar-domain", ["2027-01-01", "2027-08-01"])
     edit_services("me,0,12", "me,16.50,12")
-    expect owed_for("cedar-domain", ["2028-02-01"]) == "Nothing is left to charge back."
+    record_all("cedar-domain", ["2028-02-01"])
+    expect total_owed() == "Nothing is left to charge back."
   })
 }
 
 test "the rest of a term is still free after a whole term" with scenarios {
   in_example(() => {
-    expect owed_after("2027-01-01 2027-08-01 2028-08-01") == "Total to charge back: 33.00"
+    record_all("cedar-domain", ["2027-01-01", "2027-08-01", "2028-08-01"])
+    expect total_owed() == "Total to charge back: 33.00"
     expect on("2028-07-30", "record cedar-domain 2029-02-15")
       == "cedar-domain: renewed from 2028-08-01 to 2029-02-15, with nothing to charge back"
   })
@@ -954,7 +917,7 @@ test "the rest of a term is still free after a whole term" with scenarios {
 
 test "a free extension isn't billed after a move to a shorter plan" with scenarios {
   in_example(() => {
-    _ = owed_for("studio-hosting", ["2027-01-20", "2027-03-20 --paid 0"])
+    record_all("studio-hosting", ["2027-01-20", "2027-03-20 --paid 0"])
     edit_services("250.00,12", "25.00,1")
     expect on("2027-03-19", "record studio-hosting 2027-04-20") == """
       studio-hosting: renewed from 2027-03-20 to 2027-04-20, for 25.00
@@ -993,7 +956,8 @@ test "--paid corrects the bill for a plan that lapsed and was restarted" with sc
 
 test "--paid corrects the bill for a short term that was charged in full" with scenarios {
   in_example(() => {
-    expect owed_after("2027-01-01 2027-09-01 2028-05-01") == "Total to charge back: 16.50"
+    record_all("cedar-domain", ["2027-01-01", "2027-09-01", "2028-05-01"])
+    expect total_owed() == "Total to charge back: 16.50"
     _ = output_of("retract cedar-domain")
     _ = output_of("record cedar-domain 2028-05-01 --paid 16.50")
     expect output_of("owed").ends_with("Total to charge back: 33.00")
@@ -1111,14 +1075,6 @@ test "nothing is taken from an export with a bad price, or with no such column" 
   })
 }
 
-fn with_hosting_renewed(scene: fn()) {
-  in_example(() => {
-    _ = on("2027-01-06", "import hostwell hostwell-january.csv --dates dmy")
-    _ = on("2027-02-16", "import hostwell hostwell-february.csv --dates dmy")
-    scene()
-  })
-}
-
 test "a share is owed until it's charged back, and is charged once" with scenarios {
   with_hosting_renewed(() => {
     expect on("2027-02-17", "charged 'birch dental'") == """
@@ -1192,11 +1148,6 @@ test "--undo takes back a mistake, and not a real charge of the same day or a la
 
 // Cedar Yoga owes 83.33 and 3.33 already. This adds a month of panel-license.
 fn add_month(expires: Str) { _ = on("2027-02-16", "record panel-license {expires}") }
-
-fn undone(service: Str = "") -> Text {
-  output_of("charged 'Cedar Yoga' {service} --undo").cut('\n').0.cut_text(": ").1
-    else panic("the first line has a total")
-}
 
 test "each --undo goes back one run, and with a service takes back just its charges"
     with scenarios {
@@ -1473,7 +1424,7 @@ test "a renewal that never had a cost takes its clients from the files" with sce
 test "a cost that no client shared stays her own" with scenarios {
   in_example(() => {
     write_file("sites.csv", "site,client,needs\n")
-    _ = owed_after("2027-01-20 2028-01-20")
+    record_all("cedar-domain", ["2027-01-20", "2028-01-20"])
     write_file("sites.csv", "site,client,needs\nc.example,Cedar Yoga,cedar-domain\n")
     expect output_of("cost cedar-domain 20")
       == "cedar-domain: corrected from 16.50 to 20.00, for 2027-01-20 to 2028-01-20"
@@ -1495,11 +1446,12 @@ test "cost needs a renewal, and an amount that's written as for --paid" with sce
 
 test "lines or charges that add up to zero still count" with scenarios {
   in_example(() => {
-    _ = owed_after("2027-01-20 2028-01-20")
+    record_all("cedar-domain", ["2027-01-20", "2028-01-20"])
     _ = output_of("charged 'Cedar Yoga'")
     _ = output_of("cost cedar-domain 0")
-    expect owed_after("") == "Total to charge back: -16.50"
-    expect owed_after("2029-01-20") == "Total to charge back: 0.00"
+    expect total_owed() == "Total to charge back: -16.50"
+    record_all("cedar-domain", ["2029-01-20"])
+    expect total_owed() == "Total to charge back: 0.00"
     expect output_of("charged 'Cedar Yoga'").starts_with("Charged back to Cedar Yoga: 0.00\n")
 
     _ = output_of("cost cedar-domain 0")
