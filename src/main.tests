@@ -6,6 +6,10 @@ import ./commands/helpers {
   edit_services, in_example, on, output_of, record_all, refused, subjects_on, total_owed, undone,
   with_hosting_renewed, with_notice_sent,
 }
+import ./commands/ledgers {
+  ledger_with_charges, ledger_with_clients_part, ledger_with_marks, ledger_with_no_runs,
+  ledger_with_old_server, write_old_notice, write_old_renewals,
+}
 
 test "impact follows a chain of services" with scenarios {
   in_example(() => {
@@ -515,20 +519,6 @@ test "an answer doesn't cover a reminder that was drafted after its date" with s
   })
 }
 
-// Saves birch-domain's Notice as an earlier version did, in the field `stage`.
-fn write_old_notice(stage: Str, day: Str, answered_on: Text? = none) {
-  ledger = `
-    {"tracks": {"birch-domain": {"name": "birch-domain", "expires": "2027-02-05", "renewals": [],
-      "chase": {"payer": "birch dental", "answer": null,
-        "STAGE": {"level": "notice", "on": "DAY", "is_answered": false}}}}}
-    `
-  answer = answered_on.map(date => `{"on": "DAY"}`.replace("DAY", date)) else "null"
-  write_file(
-    "ledger.json",
-    ledger.replace("STAGE", stage).replace("DAY", day).replace("null", answer),
-  )
-}
-
 test "a reminder that an earlier version saved as sent goes by its saved date" with scenarios {
   in_example(() => {
     write_old_notice("sent", "2027-01-08")
@@ -830,24 +820,6 @@ test "a date that renews nothing isn't costed, even if its grace is now several 
   })
 }
 
-// Saves panel-license's renewals as an earlier version did. Those to `billed` dates cost 10.00.
-fn write_old_renewals(dates: Str, billed: Str = "") {
-  days = dates.words().list()
-  var renewals = List<Text>()
-  for at in 1..days.size {
-    bill = if billed.contains(days[at]) { `, "bill": {"cost": 10.00, "shares": []}` } else { "" }
-    span = "\"from\": \"{days[at - 1]}\", \"to\": \"{days[at]}\""
-    renewals.push("\{{span}, \"seen_on\": \"2027-01-07\"{bill}}")
-  }
-
-  ledger =
-    `{"tracks": {"panel-license": {"name": "panel-license", "expires": "END", "renewals": []}}}`
-  write_file(
-    "ledger.json",
-    ledger.replace("END", days[days.size - 1]).replace("[]", "[{renewals.join(",")}]"),
-  )
-}
-
 test "a grace period that an earlier version saved doesn't hide a 28-day term" with scenarios {
   in_example(() => {
     billed = "2026-07-29 2026-08-26 2026-09-23 2026-10-21 2026-11-18"
@@ -878,14 +850,6 @@ test "old renewals stop going by the files once there's a new one" with scenario
     expect total_owed() == "Total to charge back: 30.00"
   })
 }
-
-// An earlier version saved the first renewal, and the second has the plan of its day.
-const ledger_with_clients_part = `
-  {"tracks": {"cedar-domain": {"name": "cedar-domain", "expires": "2027-08-02", "renewals": [
-    {"from": "2027-01-01", "to": "2027-08-01", "seen_on": "2026-12-30", "is_waived": false},
-    {"from": "2027-08-01", "to": "2027-08-02", "seen_on": "2027-07-30",
-      "plan": {"months": 12, "is_mine": false}, "is_waived": false}]}}}
-  `
 
 test "a client's part of a term that an earlier version saved wasn't free, so the rest is"
     with scenarios {
@@ -1168,19 +1132,6 @@ test "each --undo goes back one run, and with a service takes back just its char
   })
 }
 
-// Cedar Yoga's marks for 1.00, 2.00 and 4.00 have only their day, and 8.00 is still owed.
-const ledger_with_no_runs = `
-  {"tracks": {"cedar-domain": {"name": "cedar-domain", "expires": "2027-01-20", "renewals": [
-    {"from": "2023-01-20", "to": "2024-01-20", "seen_on": "2024-01-01", "bill": {"cost": 1.00,
-      "shares": [{"client": "Cedar Yoga", "amount": 1.00, "charged_on": "2027-01-07"}]}},
-    {"from": "2024-01-20", "to": "2025-01-20", "seen_on": "2025-01-01", "bill": {"cost": 2.00,
-      "shares": [{"client": "Cedar Yoga", "amount": 2.00, "charged_on": "2027-01-06"}]}},
-    {"from": "2025-01-20", "to": "2026-01-20", "seen_on": "2026-01-01", "bill": {"cost": 4.00,
-      "shares": [{"client": "Cedar Yoga", "amount": 4.00, "charged_on": "2027-01-07"}]}},
-    {"from": "2026-01-20", "to": "2027-01-20", "seen_on": "2027-01-01", "bill": {"cost": 8.00,
-      "shares": [{"client": "Cedar Yoga", "amount": 8.00}]}}]}}}
-  `
-
 test "marks that were saved with no run go by their day, after all newer ones" with scenarios {
   in_example(() => {
     write_file("ledger.json", ledger_with_no_runs)
@@ -1189,16 +1140,6 @@ test "marks that were saved with no run go by their day, after all newer ones" w
     expect undone() == "5.00"
     expect undone() == "2.00"
   })
-}
-
-const ledger_with_one_share = `
-  {"tracks": {"cedar-domain": {"name": "cedar-domain", "expires": "2028-01-20", "renewals": [
-    {"from": "2027-01-20", "to": "2028-01-20", "seen_on": "2027-01-01", "bill": {"cost": 24.99,
-      "shares": [{"stet_version": 2, "client": "Cedar Yoga", "amount": 24.99, "charges": []}]}}]}}}
-  `
-
-fn ledger_with_charges(charges: [Str]) -> Text {
-  ledger_with_one_share.replace("[]", "[{charges.join(",")}]")
 }
 
 const part_charged = `{"amount": 16.50, "on": "2027-03-20", "run": 1}`
@@ -1275,28 +1216,6 @@ test "a charge for one service doesn't stop another's renewal from being retract
       == "panel-license: took back 2027-03-15 and anything owed for it, and expires 2027-02-15"
   })
 }
-
-// As the version before `cost` saved it. Birch Dental's three shares were charged back in one run.
-const ledger_with_marks = `
-  {"tracks": {
-    "studio-hosting": {"name": "studio-hosting", "expires": "2028-01-20", "renewals": [
-      {"from": "2027-01-20", "to": "2028-01-20", "seen_on": "2027-01-21", "bill": {"cost": 250.0,
-        "shares": [
-          {"client": "Acme Bakery", "amount": 83.34},
-          {"client": "Birch Dental", "amount": 83.33, "charged_on": "2027-03-20", "charge_run": 1},
-          {"client": "Cedar Yoga", "amount": 83.33}]}}]},
-    "panel-license": {"name": "panel-license", "expires": "2027-04-15", "renewals": [
-      {"from": "2027-02-15", "to": "2027-03-15", "seen_on": "2027-02-16", "bill": {"cost": 10.0,
-        "shares": [
-          {"client": "Acme Bakery", "amount": 3.34},
-          {"client": "Birch Dental", "amount": 3.33, "charged_on": "2027-03-20", "charge_run": 1},
-          {"client": "Cedar Yoga", "amount": 3.33}]}},
-      {"from": "2027-03-15", "to": "2027-04-15", "seen_on": "2027-03-16", "bill": {"cost": 10.0,
-        "shares": [
-          {"client": "Acme Bakery", "amount": 3.34},
-          {"client": "Birch Dental", "amount": 3.33, "charged_on": "2027-03-20", "charge_run": 1},
-          {"client": "Cedar Yoga", "amount": 3.33}]}}]}}}
-  `
 
 // Corrects two of those renewals, when the files have other clients in another order.
 fn with_corrections(scene: fn()) {
@@ -1545,31 +1464,6 @@ fn with_old_server(scene: fn()) {
     scene()
   })
 }
-
-const ledger_with_old_server = `
-  {"tracks": {
-    "acme-hosting": {"name": "acme-hosting", "expires": "2028-01-20", "renewals": [
-      {"from": "2027-01-20", "to": "2028-01-20", "seen_on": "2027-03-01", "bill": {"cost": 120.0,
-        "shares": [{"stet_version": 2, "client": "Acme Bakery", "amount": 120.0}]}}]},
-    "panel-license": {"name": "panel-license", "expires": "2027-03-15", "renewals": [
-      {"from": "2027-01-15", "to": "2027-02-15", "seen_on": "2027-03-01", "bill": {"cost": 10.0,
-        "shares": [{"stet_version": 2, "client": "Acme Bakery", "amount": 10.0}]}},
-      {"from": "2027-02-15", "to": "2027-03-15", "seen_on": "2027-03-01", "bill": {"cost": 10.0,
-        "shares": [{"stet_version": 2, "client": "Acme Bakery", "amount": 10.0}]}}]},
-    "old-server": {"name": "old-server", "expires": "2027-11-01", "renewals": [
-      {"from": "2026-11-01", "to": "2027-11-01", "seen_on": "2027-03-01", "bill": {"cost": 20.0,
-        "shares": [
-          {"stet_version": 2, "client": "Acme Bakery", "amount": 10.0,
-            "charges": [{"amount": 30.0, "on": "2027-03-01", "run": 1}]},
-          {"stet_version": 2, "client": "Birch Dental", "amount": 10.0,
-            "charges": [{"amount": 30.0, "on": "2027-03-01", "run": 1}]}]}}]},
-    "cedar-domain": {"name": "cedar-domain", "expires": "2028-02-10", "renewals": [
-      {"from": "2027-02-10", "to": "2028-02-10", "seen_on": "2027-03-01", "bill": {"cost": 16.5,
-        "shares": [{"stet_version": 2, "client": "Cedar Yoga", "amount": 16.5}]}}]},
-    "birch-domain": {"name": "birch-domain", "expires": "2028-01-12", "renewals": [
-      {"from": "2027-01-12", "to": "2028-01-12", "seen_on": "2027-03-01", "bill": {"cost": 14.0,
-        "shares": [{"stet_version": 2, "client": "Birch Dental", "amount": 14.0}]}}]}}}
-  `
 
 test "a statement ends with what's due, or with a credit" with scenarios {
   with_old_server(() => {
