@@ -1,6 +1,7 @@
 // Runs the real main on a simulated machine, in a copy of example/.
 import server/scenarios { CommandResult, read_file, run_command, write_file }
 import ../main
+import ./ledgers { ledger_with_marks }
 
 const example = embed "../../example/"
 
@@ -68,4 +69,45 @@ pub fn with_hosting_renewed(scene: fn()) {
 pub fn undone(service: Str = "") -> Text {
   output_of("charged 'Cedar Yoga' {service} --undo").cut('\n').0.cut_text(": ").1
     else panic("the first line has a total")
+}
+
+// Corrects two of ledger_with_marks's renewals, when the files have other clients in another order.
+pub fn with_corrections(scene: fn()) {
+  in_example(() => {
+    write_file("ledger.json", ledger_with_marks)
+    write_file(
+      "clients.csv",
+      """
+        client,email
+        Dune Books,dune@dunebooks.example
+        Cedar Yoga,hello@cedaryoga.example
+        Acme Bakery,ann@acmebakery.example
+        Birch Dental,office@birchdental.example
+        """,
+    )
+    write_file(
+      "sites.csv",
+      """
+        site,client,needs
+        acmebakery.example,Acme Bakery,acme-domain; studio-hosting
+        shop.acmebakery.example,Acme Bakery,acme-domain; shop-plugin
+        birchdental.example,Birch Dental,birch-domain
+        cedaryoga.example,Cedar Yoga,cedar-domain; studio-hosting
+        dunebooks.example,Dune Books,studio-hosting
+        """,
+    )
+    expect on("2027-04-01", "cost studio-hosting 289.00") == """
+      studio-hosting: corrected from 250.00 to 289.00, for 2027-01-20 to 2028-01-20
+        Acme Bakery: 96.34
+        Birch Dental: 96.33, charged back 83.33 on 2027-03-20
+        Cedar Yoga: 96.33
+      """
+    expect on("2027-04-01", "cost panel-license 0 --to 2027-03-15") == """
+      panel-license: corrected from 10.00 to 0.00, for 2027-02-15 to 2027-03-15
+        Acme Bakery: 0.00
+        Birch Dental: 0.00, charged back 3.33 on 2027-03-20
+        Cedar Yoga: 0.00
+      """
+    scene()
+  })
 }

@@ -73,6 +73,9 @@ pub fn ledger_with_charges(charges: [Str]) -> Text {
   ledger_with_one_share.replace("[]", "[{charges.join(",")}]")
 }
 
+// A charge for `ledger_with_charges`.
+pub const part_charged = `{"amount": 16.50, "on": "2027-03-20", "run": 1}`
+
 // Version 4. Acme Bakery and Birch Dental were overcharged for old-server.
 pub const ledger_with_old_server = `
   {"tracks": {
