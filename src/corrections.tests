@@ -1,5 +1,4 @@
-import ./evidence { Evidence }
-import ./inventory as inventory_files
+import ./fixtures { Books, later, one_service }
 
 type Days = Int where 1 <= it <= 500
 type Cents = Int where 0 <= it <= 2
@@ -7,29 +6,14 @@ type Cents = Int where 0 <= it <= 2
 // Renews a yearly service by each number of days, and returns the costs. The first renewal is
 // entered with `paid`, and then corrected if there's a `correction`.
 fn costs(added: [Days], paid: Cents, correction: Cents?) -> List<Money> {
-  inventory = inventory_files.parse(
-    "client,email\nAnn,ann@a.example",
-    "service,kind,provider,paid_by,price,months\nweb,hosting,Host,me,10,12",
-    "site,client,needs\na.example,Ann,web",
-  )
-
-  var expires = Date.from_day_number(20_000), ledger = Ledger {}
-  _ = evidence.enter(edit ledger, inventory, [Evidence { service: 0, expires }], expires)
+  var books = Books(one_service(12, price: 10.00), Date.from_day_number(20_000))
   for at, days in added {
-    expires = expires.plus_days(days) else panic("no list is that long")
     amount: Money? = if at == 0 { Money.units(paid) } else { none }
-    _ = evidence.enter(
-      edit ledger,
-      inventory,
-      [Evidence { service: 0, expires, paid: amount }],
-      expires,
-    )
-    if at == 0 and correction is some(cents) {
-      _ = correct(edit ledger, inventory, "web", Money.units(cents), none)
-    }
+    books.record(later(books.expires, days), amount)
+    if at == 0 and correction is some(cents) { books.correct_latest(Money.units(cents)) }
   }
 
-  ledger.tracks["web"].renewals.map(renewal => renewal.cost())
+  books.costs()
 }
 
 test "later renewals are billed as if --paid had given the corrected amount" (

@@ -1,5 +1,5 @@
 // What the clients pay for some time mustn't depend on how many dates it arrived in.
-import ./inventory as inventory_files
+import ./fixtures { Books, later, one_service }
 
 type Term = Int where 1 <= it <= 36
 type Terms = Int where 1 <= it <= 5
@@ -15,23 +15,14 @@ fn months_after(from: Date, months: Int) -> Date {
 }
 
 fn between(from: Date, to: Date, part: Thousandths) -> Date {
-  from.plus_days(time.days_between(from, to) * part / 1000) else panic("that's between two dates")
+  later(from, time.days_between(from, to) * part / 1000)
 }
 
 // Enters the dates one at a time, for a service that costs a cent a term, and adds up the bills.
 fn terms_billed(term: Term, dates: [Date]) -> Int {
-  inventory = inventory_files.parse(
-    "client,email",
-    "service,kind,provider,paid_by,price,months\nweb,hosting,Host,me,0.01,{term}",
-    "site,client,needs",
-  )
-
-  var ledger = Ledger {}
-  for expires in dates {
-    _ = enter(edit ledger, inventory, [Evidence { service: 0, expires }], expires)
-  }
-
-  ledger.tracks["web"].renewals.sum(renewal => renewal.bill?.cost.units else 0)
+  var books = Books(one_service(term), dates[0])
+  for expires in dates[1..] { books.record(expires) }
+  books.cents_billed()
 }
 
 fn in_parts(from: Date, to: Date, cuts: [Thousandths]) -> List<Date> {

@@ -1,3 +1,4 @@
+import ./fixtures { Sign }
 import ./inventory as inventory_files
 
 const services_csv = """
@@ -152,13 +153,6 @@ test "an export's prices are in the currency of services.csv, and of each other"
   expect prices_in(each("a=1\nb=$2", "a=€1\nb=$2", "a=€1\na=$1"), "€") fails Problem {
     message: "x.csv: line 3: prices must be in one currency, and an earlier one is in €",
   }
-}
-
-table Sign | written: Str {
-  no_sign  | ""
-  dollar   | "$"
-  euro     | "€"
-  pound    | "£"
 }
 
 // An export is read with no memory of the others, so only services.csv can keep them all alike.

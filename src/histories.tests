@@ -2,6 +2,7 @@
 import random { Rng }
 import time { Date }
 import server/scenarios { read_file, run_command, write_file }
+import ./fixtures { later }
 import ./main
 import ./model { Model, Service, Site, cents_text }
 
@@ -124,8 +125,6 @@ fn History.run(edit self, arguments: Str, is_accepted: Bool = true) -> List<Text
   expect is_accepted or read_file("ledger.json") == before
   plain_lines(outcome.stdout)
 }
-
-fn later(date: Date, days: Int) -> Date { date.plus_days(days) else panic("histories are short") }
 
 // Returns a date that a provider might show, and how many whole terms it adds.
 fn History.new_expiry(edit self, service: Service) -> (Date, Int) {

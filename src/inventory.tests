@@ -1,3 +1,5 @@
+import ./fixtures { Sign }
+
 const clients = "client,email\nAnn,ann@a.example\nBob,bob@b.example\n"
 const heading = "service,kind,provider,paid_by,price,months,needs\n"
 const services = heading + "web,hosting,H,me,100,12,dns\ndns,domain,N,bob,9.50,12,\n"
@@ -45,13 +47,6 @@ test "a mistake in a service is refused with its line" {
   expect service_refusal("x,license,H,me,1,0,") == "months must be 1 or more"
   expect service_refusal("x,license,H,me,1,1,web;mail") == "mail isn't in services.csv"
   expect service_refusal("x;y,license,H,me,1,1,") == "a service's name can't have a semicolon"
-}
-
-table Sign | written: Str {
-  no_sign  | ""
-  dollar   | "$"
-  euro     | "€"
-  pound    | "£"
 }
 
 test "prices are accepted just if they show at most one currency" (signs: List<Sign>) {

@@ -1,10 +1,6 @@
 // What's billed for some time mustn't depend on how the time before it arrived.
 import time { Date }
-import ./corrections
-import ./evidence { Evidence }
-import ./inventory { Inventory }
-import ./ledger { Ledger }
-import ./money { Money }
+import ./fixtures { Books, later, one_service }
 
 type Term = Int where 1 <= it <= 24
 type Few = Int where 1 <= it <= 3
@@ -21,31 +17,6 @@ type Step =
   | free(Percent, is_by_cost: Bool)
   | edit_files(Term, is_mine: Bool)
 
-// One service, which costs a cent a term.
-data Books { inventory: Inventory, ledger: Ledger, expires: Date }
-
-fn listing(term: Term, is_mine: Bool) -> Inventory {
-  payer = if is_mine { "me" } else { "Ann" }
-  inventory.parse(
-    "client,email\nAnn,ann@a.example",
-    "service,kind,provider,paid_by,price,months\nweb,hosting,Host,{payer},0.01,{term}",
-    "site,client,needs\na.example,Ann,web",
-  )
-}
-
-fn Books.new(take listed: Inventory, expires: Date) -> Books {
-  var books = Books { inventory: listed, ledger: Ledger {}, expires }
-  books.record(expires)
-  books
-}
-
-fn Books.record(edit self, expires: Date, paid: Money? = none) {
-  _ = evidence.enter(edit @ledger, @inventory, [Evidence { service: 0, expires, paid }], expires)
-  @expires = expires
-}
-
-fn later(date: Date, days: Int) -> Date { date.plus_days(days) else panic("histories are short") }
-
 fn Books.days_in(self, terms: Int) -> Int { terms * @inventory.services[0].term * 487 / 16 }
 fn Books.part_end(self, part: Percent) -> Date { later(@expires, 1 + @days_in(1) * part / 100) }
 
@@ -57,20 +28,17 @@ fn Books.take_step(edit self, step: Step) {
     :free(part, false) => @record(@part_end(part), 0)
     :free(part, true) => {
       @record(@part_end(part))
-      _ = corrections.correct(edit @ledger, @inventory, "web", 0, none)
+      @correct_latest(0)
     }
-    :edit_files(term, is_mine) => @inventory = listing(term, is_mine)
+    :edit_files(term, is_mine) => @inventory = one_service(term, is_mine)
   }
 }
 
+// The service costs a cent a term.
 fn books_after(start: Start, steps: [Step]) -> Books {
-  var books = Books(listing(1, true), Date.from_day_number(start))
+  var books = Books(one_service(1, true), Date.from_day_number(start))
   for step in steps { books.take_step(step) }
   books
-}
-
-fn Books.costs(self) -> List<Int> {
-  @ledger.tracks["web"].renewals.map(renewal => renewal.cost().units)
 }
 
 // A step that leaves no term open.
@@ -107,7 +75,7 @@ test "one grace period after a whole term or a free renewal never changes what's
       without.take_step(step)
     }
 
-    expect graced.costs().sum() == without.costs().sum()
+    expect graced.cents_billed() == without.cents_billed()
   }
 }
 
@@ -160,6 +128,6 @@ test "a plan that runs for 28 or 30 days is billed once a term, whether or not e
     end = later(books.expires, days)
     if term >= split_from { books.record(later(books.expires, days * cut / 100)) }
     books.record(end)
-    expect books.costs().sum() == term
+    expect books.cents_billed() == term
   }
 }
