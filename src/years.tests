@@ -1,4 +1,9 @@
-// Runs generated histories against a plain model of the rules in README.md.
+// Runs years of renewals and reminders on one small inventory, beside a model of its own.
+//
+// histories.tests tries far more commands and inventories. This adds three things to it:
+// - Its steps are generated values, so a failure shrinks to a few steps, and not to a seed.
+// - It calls the rules without a simulated machine, so it tries many more histories.
+// - Its model shares no rule with model.tests, so a slip there can't hide one in the program.
 import json
 import time { Date }
 import ./chargebacks
@@ -7,7 +12,9 @@ import ./debt_report
 import ./drafts
 import ./evidence { Evidence }
 import ./follow_up
-import ./inventory as inventory_files
+import ./inventory { Inventory }
+import ./ledger { Ledger }
+import ./model { cents_text }
 
 // Ann has two sites on the shared host and pays for two services. Bob has one site there.
 const clients_csv = "client,email\nAnn,ann@a.example\nBob,bob@b.example\n"
@@ -18,6 +25,8 @@ const services_csv = """
   domain,domain,P,Ann,10,12,
   plugin,license,P,Ann,20,12,host
   """
+
+fn small_inventory() -> Inventory { inventory.parse(clients_csv, services_csv, sites_csv) }
 
 type Which = Int where 0 <= it <= 2
 type Days = Int where 1 <= it <= 20
@@ -55,10 +64,8 @@ fn date(day: Int) -> Date {
   Date.of(2027, 1, 1)?.plus_days(day) else panic("no history is thousands of years long")
 }
 
-fn cents_text(cents: Int) -> Text { "{cents / 100}.{(cents % 100).zero_pad(2)}" }
-
 test "any history agrees with the model" (steps: List<Step>) {
-  inventory = inventory_files.parse(clients_csv, services_csv, sites_csv)
+  inventory = small_inventory()
   var ledger = Ledger {}, today = 0, ann_owes = 0, bob_owes = 0
   var model: List<Modeled> = [
     Modeled { expires: 25 },
