@@ -99,21 +99,18 @@ pub type Bill { pub readonly cost: Money, pub readonly shares: List<Share> }
 
 pub Bill is Json
 
+// Nobody pays more than a cent above anybody else, and the odd cents go to those who come first.
+pub spec fn Bill.is_even(self) -> Bool {
+  (every one in @shares {
+    every other in @shares { one.amount.units <= other.amount.units + 1 }
+  }) and every at in 1..@shares.size { @shares[at - 1].amount >= @shares[at].amount }
+}
+
 // Divides the cost equally. The cents that are left over go to the first clients, one each.
 pub fn Bill.new(cost: Money, clients: [Text]) -> Bill {
-  claim result.cost == cost and result.shares.size == clients.size
+  claim result.cost == cost and result.shares.size == clients.size and result.is_even()
   claim every at, share in result.shares {
     share.client == clients[at] and share.charges.is_empty()
-  }
-
-  // Nobody pays more than a cent above anybody else.
-  claim every one in result.shares {
-    every other in result.shares { one.amount.units <= other.amount.units + 1 }
-  }
-
-  // The odd cents go to those who come first.
-  claim every at in 1..result.shares.size {
-    result.shares[at - 1].amount >= result.shares[at].amount
   }
 
   if clients.is_empty() { return Bill { cost, shares: [] } }
@@ -129,13 +126,6 @@ pub fn Bill.new(cost: Money, clients: [Text]) -> Bill {
   }
 
   Bill { cost, shares }
-}
-
-// Nobody pays more than a cent above anybody else, and the odd cents go to those who come first.
-pub spec fn Bill.is_even(self) -> Bool {
-  (every one in @shares {
-    every other in @shares { one.amount.units <= other.amount.units + 1 }
-  }) and every at in 1..@shares.size { @shares[at - 1].amount >= @shares[at].amount }
 }
 
 pub spec fn Bill.has_clients_and_charges_of(self, was: Bill) -> Bool {
