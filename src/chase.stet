@@ -1,9 +1,10 @@
 // The reminders and answers about one expiry date. Nothing here can change that date.
 
+part proofs/chase
+
 import json { Json }
 import time { Date }
 import ./escalation { Level, Previous }
-import ./inventory { Months }
 
 // `promised` is the date by which the payer said that it would be renewed.
 pub data Answer { on: Date, promised: Date? = none }
@@ -87,22 +88,6 @@ pub fn Chase.mark_sent(edit self, today: Date) -> Bool {
   @sent = Reminder { ..draft, on: today }
   @drafted = none
   true
-}
-
-// For a week after she says that a reminder was sent, only the calendar can bring another.
-pub fn silence_takes_a_week(
-  chase: Chase,
-  sent_on: Date,
-  today: Date,
-  days_left: Int,
-  term: Months,
-) -> Bool {
-  claim result
-
-  var told = copy chase
-  if not told.mark_sent(sent_on) or time.days_between(sent_on, today) >= 7 { return true }
-  level = escalation.level_due(days_left, term, told.previous(today))
-  level is none or level == escalation.level_due(days_left, term, none)
 }
 
 spec fn is_covered(now: Reminder?, before: Reminder?, answer: Answer) -> Bool {

@@ -1,8 +1,8 @@
 // A message that tells one client what they owe, and what it was for.
 
-import time { Date }
+part proofs/statement
+
 import unicode
-import ./chargebacks
 import ./debt_report
 import ./debts { Line, Place, are_open_lines, owed_on, share_at }
 import ./impact { Dependents }
@@ -58,33 +58,6 @@ fn prepare(inventory: Inventory, ledger: Ledger, client: Str) -> Statement {
   lines = debts.open_lines(ledger, client, none)
   items = with_sites(inventory, reader, lines)
   Statement { to: inventory.clients[reader], items, total: debts.total(lines) }
-}
-
-// A `charged` straight after a statement charges each of its lines for the amount shown, and
-// nothing else.
-pub fn charged_settles_statement(
-  edit ledger: Ledger,
-  inventory: Inventory,
-  client: Str,
-  today: Date,
-) -> ProofOnly<Bool> {
-  claim if succeeds { result }
-
-  spec before = ledger
-  statement = prepare(inventory, ledger, client)
-  _ = chargebacks.charge_client(edit ledger, client, none, today)
-  proof_only(
-    (every line in statement.lines() {
-      share_at(ledger, line.place) is some(now)
-        and now.charges.last() is some(added)
-        and now.charges == line.share.charges + [added]
-        and added.amount.units == owed_on(line.share)
-    })
-      and every place: Place {
-        share_at(ledger, place) == share_at(before, place)
-          or statement.lines().any(line => line.place == place)
-      }
-  )
 }
 
 fn with_sites(inventory: Inventory, reader: Size, lines: [Line]) -> List<Item> {

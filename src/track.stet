@@ -1,5 +1,7 @@
 // What is remembered about one service: when it expires, and how it was renewed before.
 
+part proofs/track
+
 import json { Json }
 import time { Date }
 import ./bill { Bill, Charges }
@@ -148,26 +150,6 @@ pub fn Track.retract(edit self) -> Renewal? {
   @expires = renewal.from
   @chase = renewal.chase
   renewal
-}
-
-// A wrong date that's taken back leaves no trace, except that a draft from before it can no longer
-// be marked as sent.
-pub fn retract_undoes_observe(
-  track: Track,
-  wrong: Date,
-  today: Date,
-  bill: Bill?,
-  plan: Plan,
-  is_waived: Bool,
-) -> Bool {
-  claim result
-
-  var mended = copy track
-  if mended.observe(wrong, today, bill, plan, is_waived) is none or mended.retract() is none {
-    return true
-  }
-
-  mended == Track { ..track, chase: track.chase.map(chase => Chase { ..chase, drafted: none }) }
 }
 
 spec fn has_same_debts(now: Bill?, before: Bill?) -> Bool {

@@ -1,8 +1,9 @@
 // Taking back the charges of a client's latest `charged`.
 
-import time { Date }
+part proofs/undo
+
 import ./bill { Share }
-import ./chargebacks { latest_run, charge_client, next_run, put_charges }
+import ./chargebacks { charge_client, latest_run, next_run, put_charges }
 import ./debts { Line, Place, for_service, is_for, lines_of, share_at }
 import ./ledger { Ledger }
 import ./problem { Problem }
@@ -105,42 +106,4 @@ fn most_recently_charged(lines: [Line]) -> List<Line> {
 
   day = lines.filter_map(line => line.share.charges.last()?.on).max() else return []
   lines.filter(line => line.share.charges.last()?.on == day)
-}
-
-// An `--undo` straight after `charged`, with the same service or with none, leaves every debt and
-// charge as it was.
-pub fn undo_reverses_charged(
-  edit ledger: Ledger,
-  client: Str,
-  service: Text?,
-  today: Date,
-  repeats_service: Bool,
-) {
-  claim if succeeds {
-    every place: Place { share_at(ledger, place) == share_at(old ledger, place) }
-  }
-
-  spec run = next_run(ledger, client)
-  _ = charge_client(edit ledger, client, service, today)
-  undone: Text? = if repeats_service { service } else { none }
-
-  // The latest run is the one that was just made.
-  prove every place: Place {
-    if share_at(ledger, place) is some(share) and is_for(client, undone, place.service, share) {
-      if share_at(old ledger, place) == share {
-        share.charges.last()?.run is not some(its) or its < run
-      } else {
-        share.charges.last()?.run == run
-      }
-    }
-  }
-
-  // So `--undo` picks just the shares that `charged` settled.
-  prove every place: Place {
-    if share_at(ledger, place) is some(share) and is_for(client, undone, place.service, share) {
-      is_in_latest_run(share, ledger, client, undone) == (share_at(old ledger, place) != share)
-    }
-  }
-
-  _ = undo_charged(edit ledger, client, undone)
 }
