@@ -23,7 +23,7 @@ test "an answer covers a reminder just if it's noted after its draft, and isn't 
   var chase = Chase { payer: "ann" }
   for at, command in commands {
     match command {
-      :draft(day) => chase.drafted = Reminder(:notice, date(day))
+      :draft(day) => chase.drafted = Drafted(:notice, date(day))
       :sent(day) => _ = chase.mark_sent(date(day))
       :answered(day) => chase.note_answer(Answer { on: date(day) })
     }

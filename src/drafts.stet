@@ -93,8 +93,8 @@ spec fn was_told_this_week(track: Track, payer: Str, today: Date) -> Bool {
   track.chase is some(chase)
     and chase.payer == payer
     and chase.sent is some(sent)
-    and sent.on <= today
-    and time.days_between(sent.on, today) < 7
+    and sent.sent_on <= today
+    and time.days_between(sent.sent_on, today) < 7
 }
 
 // From its last week on, only a reminder that this payer was sent in the past week can keep a

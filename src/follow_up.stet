@@ -2,7 +2,7 @@
 
 import time { Date }
 import unicode
-import ./chase { Answer, Reminder }
+import ./chase { Answer, Drafted, Sent }
 import ./drafts { Draft }
 import ./escalation
 import ./inventory { Inventory, Service }
@@ -10,8 +10,8 @@ import ./ledger { Ledger, key_of }
 import ./problem { Problem }
 
 spec fn payer_of(ledger: Ledger, key: Text) -> Text? { ledger.tracks.get(key)?.chase?.payer }
-spec fn drafted(ledger: Ledger, key: Text) -> Reminder? { ledger.tracks.get(key)?.chase?.drafted }
-spec fn sent(ledger: Ledger, key: Text) -> Reminder? { ledger.tracks.get(key)?.chase?.sent }
+spec fn drafted(ledger: Ledger, key: Text) -> Drafted? { ledger.tracks.get(key)?.chase?.drafted }
+spec fn sent(ledger: Ledger, key: Text) -> Sent? { ledger.tracks.get(key)?.chase?.sent }
 
 spec fn keeps_last_reminder(now: Ledger, before: Ledger, key: Text) -> Bool {
   sent(now, key) == sent(before, key) and payer_of(now, key) == payer_of(before, key)
@@ -38,7 +38,7 @@ pub fn keep_drafts(edit ledger: Ledger, inventory: Inventory, planned: [Draft], 
 
   claim every key: Text {
     if drafted(ledger, key) is some(reminder) {
-      reminder.on == today
+      reminder.sendable_from == today
         and reminder.drafted_on == today
         and not reminder.is_answered
         and any draft in planned {
@@ -60,7 +60,7 @@ pub fn keep_drafts(edit ledger: Ledger, inventory: Inventory, planned: [Draft], 
   forget_drafts(edit ledger)
   for draft in planned {
     for item in draft.items {
-      keep_reminder(edit ledger, inventory, item.service, Reminder(item.level, today))
+      keep_reminder(edit ledger, inventory, item.service, Drafted(item.level, today))
     }
   }
 }
@@ -76,7 +76,7 @@ fn forget_drafts(edit ledger: Ledger) {
   }
 }
 
-fn keep_reminder(edit ledger: Ledger, inventory: Inventory, service: Service, reminder: Reminder) {
+fn keep_reminder(edit ledger: Ledger, inventory: Inventory, service: Service, reminder: Drafted) {
   claim ledger.has_history_of(old ledger)
   claim every key: Text {
     drafted(ledger, key)
@@ -99,7 +99,7 @@ spec fn is_kept_or_sent(now: Ledger, before: Ledger, key: Text, today: Date) -> 
   if drafted(now, key) == drafted(before, key) { return sent(now, key) == sent(before, key) }
   was_recorded(now, before, key, today)
     and drafted(before, key) is some(draft)
-    and draft.on <= today
+    and draft.sendable_from <= today
 }
 
 spec fn is_kept_or_named(now: Ledger, before: Ledger, key: Text, payers: [Text]) -> Bool {
@@ -112,7 +112,7 @@ spec fn is_kept_or_named(now: Ledger, before: Ledger, key: Text, payers: [Text])
 spec fn is_waiting(ledger: Ledger, service: Service, payer: Text, today: Date) -> Bool {
   payer_of(ledger, key_of(service)) == payer
     and drafted(ledger, key_of(service)) is some(draft)
-    and draft.on <= today
+    and draft.sendable_from <= today
 }
 
 spec fn is_asked_for(payer: Text, payers: [Text]) -> Bool {
@@ -122,7 +122,12 @@ spec fn is_asked_for(payer: Text, payers: [Text]) -> Bool {
 spec fn was_recorded(now: Ledger, before: Ledger, key: Text, today: Date) -> Bool {
   drafted(now, key) is none
     and drafted(before, key) is some(draft)
-    and sent(now, key) == Reminder { ..draft, on: today }
+    and sent(now, key) == Sent {
+      level: draft.level,
+      drafted_on: draft.drafted_on,
+      sent_on: today,
+      is_answered: draft.is_answered,
+    }
 }
 
 spec fn is_done(
@@ -217,7 +222,9 @@ pub fn note_answer(
   }
 
   claim if sent(ledger, key_of(service)) is some(now) {
-    sent(old ledger, key_of(service)) is some(was) and now.on == was.on and now.level == was.level
+    sent(old ledger, key_of(service)) is some(was)
+      and now.sent_on == was.sent_on
+      and now.level == was.level
   }
 
   // An answer is taken just while the service is up for renewal, so one about the last renewal

@@ -69,8 +69,8 @@ fn recap(chase: Chase, today: Date) -> Text? {
   }
 
   // The calendar can bring the next reminder before the payer has had time to answer.
-  if time.days_between(sent.on, today) < escalation.patience_days { return none }
-  "The reminder of {sent.on} hasn't been answered."
+  if time.days_between(sent.sent_on, today) < escalation.patience_days { return none }
+  "The reminder of {sent.sent_on} hasn't been answered."
 }
 
 fn expiry(item: Item) -> Text {

@@ -1,6 +1,7 @@
 // What an answer or a promise does to the reminders.
-import server/scenarios { run_command }
+import server/scenarios { run_command, write_file }
 import ./helpers { in_example, on, output_of, refused, subjects_on, with_notice_sent }
+import ./ledgers { ledger_with_held_draft }
 
 test "a promise doesn't close a renewal, and a later expiry date does" with scenarios {
   with_notice_sent(() => {
@@ -72,6 +73,16 @@ test "an answer doesn't cover a reminder that was drafted after its date" with s
     _ = on("2027-01-14", "sent")
     _ = on("2027-01-10", "answered birch-domain")
     expect subjects_on("2027-01-21") == "Urgent"
+  })
+}
+
+test "a saved draft is answered by one of its dates, and sent by the other" with scenarios {
+  in_example(() => {
+    write_file("ledger.json", ledger_with_held_draft)
+    _ = on("2027-01-07", "answered birch-domain")
+    expect run_command("--today 2027-01-07 sent") == refused("no draft is waiting to be sent")
+    _ = on("2027-01-08", "sent")
+    expect on("2027-01-08", "status").ends_with("notice on 2027-01-08, answered")
   })
 }
 

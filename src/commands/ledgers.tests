@@ -123,3 +123,10 @@ pub const ledger_with_clients_part = `
     {"from": "2027-08-01", "to": "2027-08-02", "seen_on": "2027-07-30",
       "plan": {"months": 12, "is_mine": false}, "is_waived": false}]}}}
   `
+
+// Version 6, edited by hand so that the two dates of birch-domain's draft differ.
+pub const ledger_with_held_draft = `
+  {"tracks": {"birch-domain": {"name": "birch-domain", "expires": "2027-02-05", "renewals": [],
+    "chase": {"stet_version": 2, "payer": "birch dental",
+      "drafted": {"level": "notice", "drafted_on": "2027-01-06", "on": "2027-01-08"}}}}}
+  `
