@@ -28,8 +28,7 @@ None.
 
 ### Files and exports
 - The names of services, clients, sites and providers are matched without regard to case, and there
-  ß is ss. A service's history goes by its name, so renaming one starts it afresh. What's owed under
-  the old name stays on the list.
+  ß is ss.
 - In the three CSV files, a column with an unknown heading is refused, and so is text under no
   heading, since either could hide a dependency.
 - A services.csv with two currency signs is refused. Amounts have a point and no commas, and one with
@@ -46,7 +45,6 @@ None.
 
 ### Reminders
 - A service still works on its expiry date, and has expired on the day after.
-- A reminder whose `sent` is dated after today doesn't count.
 - When a service's payer changes, its reminders start afresh. If it's changed back before anything
   is drafted or answered for the new payer, they go on where they were.
 - An answer replaces any earlier promise, whatever its date. A new `draft` is a new reminder, which
@@ -70,9 +68,3 @@ None.
   later `cost` goes by the files of its day.
 - Amounts that add up to zero still count. `charged` settles lines whose total is zero, and the line
   of a share whose charges add up to zero ends "less 0.00 charged".
-
-### Earlier versions
-- An answer that an earlier version saved only covers a waiting draft if it's dated after that
-  draft's day.
-- Charges that were saved before runs of `charged` were numbered are taken back a day at a time, the
-  latest day first, and only after all newer charges.
