@@ -56,6 +56,22 @@ test "a term of hers that an earlier version saved with no bill was free" with s
   })
 }
 
+test "a part of a term that an earlier version billed still covers the rest" with scenarios {
+  in_example(() => {
+    write_old_renewals("2027-01-20 2027-02-05", "2027-02-05")
+    record_all("panel-license", ["2027-02-23"])
+    expect total_owed() == "Nothing is left to charge back."
+  })
+}
+
+test "a grace period that an earlier version saved counts towards the next bill" with scenarios {
+  in_example(() => {
+    write_old_renewals("2027-01-01 2027-01-11")
+    record_all("panel-license", ["2027-01-21"])
+    expect total_owed() == "Total to charge back: 10.00"
+  })
+}
+
 test "old renewals stop going by the files once there's a new one" with scenarios {
   in_example(() => {
     write_old_renewals("2027-01-01 2027-02-01", "2027-02-01")
